@@ -30,7 +30,9 @@ pub spec fn touches(a: Int, b: Int) -> Bool {
 
 pub fn neighbors(cell: Cell) -> List<Cell> {
   claim every other in result { touches(cell, other) }
-  claim every other in 0..cell_count { if touches(cell, other) { result.has(other) } }
+  claim every other in 0..cell_count {
+    if touches(cell, other) { result.has(other) }
+  }
 
   var found = List<Cell>()
   if column(cell) > 0 { found.push(cell - 1) }

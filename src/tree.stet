@@ -1,0 +1,146 @@
+// A tree: the sugar that it makes, the phosphorus that it wants, its roots, its shade and its
+// favor.
+import ./calendar { Season }
+import ./grid { Cell, Column }
+import ./market { Demand, Price, Purse, Sale }
+
+// The fungi that a tree may trade with are numbered.
+pub const partner_count = 3
+pub type Partner = Int where 0 <= it < partner_count
+
+pub type Percent = Int where 0 <= it <= 100
+
+// `limit` is the most that it pays for a unit, and `vigor` is the sugar that it makes, as a
+// percentage of the usual. It starves in less than `least_light`.
+pub table Species | title: Str | limit: Price | max_height: Size | units_per_meter: Size
+    | vigor: Size | least_light: Percent {
+  birch | "Birch" | 5 | 20 | 16 | 100 | 45
+  hazel | "Hazel" | 6 | 10 | 24 | 120 | 15
+  pine  | "Pine"  | 6 | 26 | 30 | 90  | 35
+  oak   | "Oak"   | 8 | 30 | 28 | 130 | 30
+}
+
+// Where a tree can stand. When one dies, a seedling takes its place, and its roots use the same
+// cells.
+pub const plot_count = 7
+pub type Plot = Int where 0 <= it < plot_count
+
+const trunks: [Column; plot_count] = [3, 9, 14, 20, 25, 31, 36]
+
+// The height at which a tree puts out each of its roots.
+const root_heights = [0, 6, 14]
+
+// The units that one root passes in a week, from most partners and from the favorite.
+pub const root_flow = 2
+pub const favored_root_flow = 3
+
+pub const weeks_to_starve = 30
+
+pub data Tree {
+  number: Size,  // No two trees in a game have the same one.
+  species: Species,
+  plot: Plot,
+  height: Size = 1,  // in meters
+  growth: Size = 0,  // units of phosphorus toward the next meter
+  purse: Purse = Purse {},
+  favor: [Size; partner_count] = [0; partner_count],
+  hungry_weeks: Size = 0,
+}
+
+pub fn root_sites(plot: Plot) -> [Cell; 3] {
+  trunk = trunks[plot]
+  side = if plot % 2 == 0 { 2 } else { -2 }
+  [grid.at(trunk - side, 1 + plot % 3 / 2), grid.at(trunk + side, 3), grid.at(trunk, 5 + plot % 2)]
+}
+
+pub fn Tree.name(self) -> Text { "{@species.title} {@number}" }
+pub fn Tree.trunk(self) -> Column { trunks[@plot] }
+
+pub fn Tree.roots(self) -> List<Cell> {
+  sites = root_sites(@plot)
+  copy sites[..root_heights.count(height => @height >= height)]
+}
+
+pub fn Tree.is_in_leaf(self, season: Season) -> Bool { season != :winter or @species == :pine }
+
+// The light that this tree takes from a point. Its shadow spreads a cell for each meter that it
+// falls.
+pub fn Tree.shade_at(self, column: Int, height: Int, season: Season) -> Percent {
+  if not @is_in_leaf(season) { return 0 }
+  depth = @height - height - (column - @trunk()).abs()
+  (depth * 6).clamp(0, 60)
+}
+
+// The light that reaches a point under these trees. None of them shades its own top.
+pub fn light_at(trees: [Tree], column: Int, height: Int, season: Season) -> Percent {
+  var light: Percent = 100
+  for tree in trees {
+    light = light * (100 - tree.shade_at(column, height, season)) / 100
+  }
+
+  light
+}
+
+pub fn Tree.light(self, trees: [Tree], season: Season) -> Percent {
+  light_at(trees, @trunk(), @height, season)
+}
+
+// The sugar that it has to spare from a week's sunlight.
+pub fn Tree.sugar_made(self, light: Percent, season: Season) -> Size {
+  if not @is_in_leaf(season) { return 0 }
+  (10 + @height) * @species.vigor * season.sunlight * light / 1_000_000
+}
+
+pub fn Tree.is_starving(self, light: Percent) -> Bool { light < @species.least_light }
+
+// A tree saves only so much sugar, and makes no more than it has room for.
+pub fn Tree.bask(edit self, light: Percent, season: Season) {
+  @purse.sugar = min(@purse.sugar + @sugar_made(light, season), 30 + 3 * @height)
+  if not @is_in_leaf(season) { return }
+  if @is_starving(light) { @hungry_weeks += 1 } else if @hungry_weeks > 0 { @hungry_weeks -= 1 }
+}
+
+pub fn Tree.demand(self, season: Season) -> Demand {
+  appetite = 3 + @height / 5
+  units = if not @is_in_leaf(season) {
+    0
+  } else if season == :winter {
+    appetite / 2
+  } else {
+    appetite
+  }
+
+  Demand { units, limit: @species.limit }
+}
+
+// The partner that has lately paid it best, if one has.
+pub fn Tree.favorite(self) -> Partner? {
+  claim every partner: Partner {
+    (result == partner)
+      == every other: Partner { other == partner or @favor[other] < @favor[partner] }
+  }
+
+  for partner in 0..partner_count {
+    if @favor.count(favor => favor >= @favor[partner]) == 1 { return partner }
+  }
+
+  none
+}
+
+pub fn Tree.flow_from(self, partner: Partner) -> Size {
+  if @favorite() == partner { favored_root_flow } else { root_flow }
+}
+
+// Old favors fade by an eighth each week. Each unit earns more favor the less it cost.
+pub fn Tree.remember(edit self, sales: [Sale]) {
+  for edit favor in @favor { favor = favor * 7 / 8 }
+  for sale in sales { @favor[sale.seller] += 10 * (10 - sale.price) }
+}
+
+pub fn Tree.grow(edit self, units: Size) {
+  @growth += units
+  if @growth >= @species.units_per_meter {
+    @growth -= @species.units_per_meter
+    if @height < @species.max_height { @height += 1 }
+  }
+}
