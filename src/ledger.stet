@@ -1,0 +1,54 @@
+// Where one fungus's sugar came from and went, and what each partnership was worth.
+import ./market { Price }
+import ./tree { Tree }
+
+pub data Account {
+  name: Text,
+  units: Size = 0,  // phosphorus sold to this tree
+  earned: Size = 0,
+  reaching: Size = 0,  // spent on threads that were grown to its roots
+  shade: Size = 0,     // sugar that the other customers would have made but for its shade
+}
+
+pub data Ledger {
+  accounts: Map<Size, Account> = Map(),  // by the tree's number
+  foraged: Size = 0,
+  overhead: Size = 0,  // upkeep, and threads that weren't grown to a root
+  fruiting: Size = 0,
+}
+
+pub fn Ledger.account(edit self, tree: Tree) -> edit Account {
+  @accounts.get_or_insert(tree.number, Account { name: tree.name() })
+}
+
+pub fn Ledger.record_sale(edit self, tree: Tree, price: Price) {
+  edit account = @account(tree)
+  account.units += 1
+  account.earned += price
+}
+
+// All that has come in, less all that has gone out.
+pub fn Ledger.balance(self) -> Int {
+  trade = @accounts.values().sum(account => account.earned - account.reaching)
+  trade + @foraged - @overhead - @fruiting
+}
+
+// `overhead` is this partnership's share of the ledger's.
+pub data Line { number: Size, account: Account, overhead: Int }
+
+pub fn Line.profit(self) -> Int { @account.earned - @account.reaching - @overhead }
+
+// Returns a line for each partnership, the most profitable first. Overhead is shared by the units
+// sold. Rounding the running total, and not each share, keeps the sum exact.
+pub fn Ledger.lines(self) -> List<Line> {
+  all_units = @accounts.values().sum(account => account.units)
+  var lines = List<Line>(), units = 0, shared = 0
+  for number, account in @accounts {
+    units += account.units
+    due = if all_units == 0 { 0 } else { @overhead * units / all_units }
+    lines.push(Line { number, account, overhead: due - shared })
+    shared = due
+  }
+
+  lines.sorted_by(line => -line.profit())
+}

@@ -1,0 +1,27 @@
+fn birch(number: Size) -> Tree { Tree { number, species: :birch, plot: 0 } }
+
+test "a partnership pays only if it covers its threads and its share of the overhead" {
+  var ledger = Ledger { overhead: 8 }
+  ledger.account(birch(1)).reaching += 20
+  for _ in 0..3 { ledger.record_sale(birch(1), 5) }
+  ledger.record_sale(birch(2), 9)
+  expect ledger.lines().map(line => (line.number, line.profit())) == [(2, 7), (1, -11)]
+  expect ledger.balance() == -4
+}
+
+test "a root that never bought anything shows as a loss" {
+  var ledger = Ledger { overhead: 8 }
+  ledger.account(birch(1)).reaching += 20
+  expect ledger.lines().map(line => line.profit()) == [-20]
+}
+
+test "once anything is sold, the profits add up to the balance" (
+  overhead: u16,
+  first: Price,
+  sales: List<(u8, Price)>,
+) {
+  var ledger = Ledger { overhead }
+  ledger.record_sale(birch(0), first)
+  for (number, price) in sales { ledger.record_sale(birch(number % 5), price) }
+  expect ledger.lines().sum(line => line.profit()) == ledger.balance()
+}
