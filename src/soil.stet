@@ -48,7 +48,7 @@ fn Soil.lay_vein(edit self, edit rng: Rng, start: Cell) {
 // A stone is two cells wide. It keeps its distance from the others, so stones never wall anything
 // in.
 fn Soil.lay_stone(edit self, left: Cell, clear: [Cell]) {
-  cells = [left, left + 1]
+  cells = [left, Cell(left + 1)]
   is_crowded = grid.all.any(other => @stones[other] and grid.distance(other, left) <= 3)
   if is_crowded or cells.any(cell => clear.has(cell)) { return }
   for cell in cells { (@stones[cell], @deposits[cell]) = (true, 0) }

@@ -1,0 +1,100 @@
+// A fungus, and all that it can do. The player's and its rivals live by the same rules.
+import random { Rng }
+import ./grid { Cell, cell_count }
+import ./ledger { Ledger }
+import ./market { Price, Purse }
+import ./network { Network }
+import ./soil { Plan, Soil }
+import ./tree { Tree }
+
+pub const starting_sugar = 80
+pub const opening_price = 4
+pub const max_phosphorus = 40
+
+// A week's upkeep is one sugar for this many threads.
+pub const threads_per_sugar = 6
+
+// The weekly chance that a thread that's cut off dies.
+const withering_chance = 0.06
+
+pub data Fungus {
+  network: Network,
+  purse: Purse = Purse { sugar: starting_sugar },
+  // The asking price at each cell, which matters only at a root. None means that it won't sell
+  // there.
+  asks: [Price?; cell_count] = [some(opening_price); cell_count],
+  ledger: Ledger = Ledger {},
+}
+
+pub type Refusal = stone | already_joined | costs(Size)
+
+pub fn Fungus.new(heart: Cell) -> Fungus { Fungus { network: Network.new(heart) } }
+
+// The price at which it's selling at a root. It's none if no thread joins that root to its heart.
+pub fn Fungus.price_at(self, root: Cell) -> Price? {
+  if @network.is_joined(root) { @asks[root] } else { none }
+}
+
+// Grows all of a plan or none of it. If it was made to reach a tree, that tree's account pays.
+pub fn Fungus.grow(edit self, plan: Plan, customer: read Tree?) {
+  claim fails == (plan.cells.is_empty() or plan.cost > old @purse.sugar)
+  claim if fails { identical(self, old self) } else { @purse.sugar == old @purse.sugar - plan.cost }
+
+  if plan.cells.is_empty() { fail Refusal.already_joined }
+  if plan.cost > @purse.sugar { fail Refusal.costs(plan.cost) }
+  @purse.sugar -= plan.cost
+  @network.add(plan.cells)
+  if customer is some(tree) {
+    @ledger.account(tree).reaching += plan.cost
+  } else {
+    @ledger.overhead += plan.cost
+  }
+}
+
+// Each joined thread takes a unit from its cell, while the heart has room. Returns those cells.
+pub fn Fungus.mine(edit self, edit soil: Soil) -> List<Cell> {
+  // **Nothing crosses a severed thread,** and what the soil loses the fungus gains.
+  claim every cell: Cell {
+    if not @network.is_joined(cell) { soil.deposits[cell] == (old soil).deposits[cell] }
+  }
+
+  claim @purse.phosphorus + soil.deposits.sum() == old @purse.phosphorus + (old soil).deposits.sum()
+
+  var mined = List<Cell>()
+  for cell in @network.joined_cells() {
+    if @purse.phosphorus < max_phosphorus and soil.deposits[cell] > 0 {
+      soil.deposits[cell] -= 1
+      @purse.phosphorus += 1
+      mined.push(cell)
+    }
+  }
+
+  mined
+}
+
+// Threads that are cut off cost nothing, since no sugar can reach them.
+pub fn Fungus.upkeep(self) -> Size { @network.joined_cells().size / threads_per_sugar }
+
+// The heart forages one sugar from dead leaves, so a ruined fungus can always start again. If the
+// upkeep can't be paid in full, the farthest thread dies, and this returns false.
+pub fn Fungus.feed(edit self) -> Bool {
+  @purse.sugar += 1
+  @ledger.foraged += 1
+
+  due = @upkeep()
+  paid = min(due, @purse.sugar)
+  @purse.sugar -= paid
+  @ledger.overhead += paid
+  if paid == due { return true }
+
+  farthest =
+    grid.all.max_by(cell => @network.route(cell)?.steps else 0) else panic("there are cells")
+  _ = @network.sever(farthest)
+  false
+}
+
+pub fn Fungus.wither(edit self, edit rng: Rng) {
+  for cell in @network.cut_off_cells() {
+    if rng.chance(withering_chance) { _ = @network.sever(cell) }
+  }
+}

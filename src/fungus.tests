@@ -1,0 +1,43 @@
+import ./grid { at }
+
+// It has a row of threads to the right of its heart.
+fn stretched(length: Size) -> Fungus {
+  var fungus = Fungus.new(at(0, 5))
+  fungus.network.add(List.filled_by(length, i => at(i + 1, 5)))
+  fungus
+}
+
+test "growth is paid for in full, or refused" {
+  var fungus = stretched(0)
+  expect fungus.grow(Plan { cells: [at(1, 5)], cost: 81 }, none) fails :costs(81)
+  fungus.grow(Plan { cells: [at(1, 5)], cost: 80 }, none)
+  expect fungus.network.is_joined(at(1, 5)) and fungus.purse.sugar == 0
+  expect fungus.ledger.overhead == 80
+}
+
+test "only joined threads mine" {
+  var fungus = stretched(4), soil = Soil { deposits: [1; cell_count] }
+  _ = fungus.network.sever(at(2, 5))
+  expect fungus.mine(edit soil) == [at(0, 5), at(1, 5)] and fungus.purse.phosphorus == 2
+  expect fungus.mine(edit soil).is_empty()
+}
+
+test "mining stops when the heart is full" {
+  var fungus = stretched(29), soil = Soil { deposits: [9; cell_count] }
+  expect List.filled_by(3, _ => fungus.mine(edit soil).size) == [30, 10, 0]
+}
+
+test "a fungus that can't pay its upkeep dies back from its tip" {
+  var fungus = stretched(17)
+  fungus.purse.sugar = 3
+  expect fungus.feed() and fungus.purse.sugar == 1
+  expect not fungus.feed() and fungus.purse.sugar == 0
+  expect fungus.network == stretched(16).network
+}
+
+test "threads that are cut off wither, and joined ones don't" {
+  var fungus = stretched(9), rng = random.new(1)
+  _ = fungus.network.sever(at(4, 5))
+  for _ in 0..200 { fungus.wither(edit rng) }
+  expect fungus.network == stretched(3).network
+}
