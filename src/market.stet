@@ -1,5 +1,6 @@
 // How one tree buys phosphorus from the offers at its roots. This module knows nothing of soil,
 // seasons or threads.
+import ./grid { Cell }
 
 // Sugar for one unit of phosphorus. Each price has a digit key.
 pub type Price = Int where 1 <= it <= 9
@@ -9,13 +10,13 @@ pub data Purse { sugar: Size = 0, phosphorus: Size = 0 }
 
 // `seller` is a position in the list of the sellers' purses. `units` is the most that the root can
 // pass, and `favor` is how well the tree thinks of the seller.
-pub data Offer { seller: Size, price: Price, units: Size, favor: Size = 0 }
+pub data Offer { seller: Size, root: Cell, price: Price, units: Size, favor: Size = 0 }
 
 // A tree wants `units`, and won't pay more than `limit` for one.
 pub data Demand { units: Size, limit: Price }
 
 // One unit of phosphorus that changed hands. `offer` is a position in the list of offers.
-pub data Sale { offer: Size, seller: Size, price: Price }
+pub data Sale { offer: Size, seller: Size, root: Cell, price: Price }
 
 // Whether an offer has more to sell, after `sold` units.
 spec fn remains(offer: Offer, sold: Int, sellers: [Purse]) -> Bool {
@@ -80,6 +81,7 @@ pub fn buy(
   claim every sale in result {
     sale.offer < offers.size
       and sale.seller == offers[sale.offer].seller
+      and sale.root == offers[sale.offer].root
       and sale.price == offers[sale.offer].price
       and sale.price <= demand.limit
   }
@@ -132,7 +134,7 @@ pub fn buy(
     sellers[offer.seller].phosphorus -= 1
     buyer.phosphorus += 1
     sold[best] += 1
-    sales.push(Sale { offer: best, seller: offer.seller, price: offer.price })
+    sales.push(Sale { offer: best, seller: offer.seller, root: offer.root, price: offer.price })
   }
 
   sales

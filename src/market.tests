@@ -8,7 +8,7 @@ fn sales(sugar: Size, wanted: Size, offers: [Offer], purses: [Purse] = stocked) 
 }
 
 fn offer(seller: Size, price: Price, favor: Size = 0) -> Offer {
-  Offer { seller, price, units: 3, favor }
+  Offer { seller, root: 0, price, units: 3, favor }
 }
 
 test "the cheapest offer sells first, however favored a dearer one is" {

@@ -1,0 +1,37 @@
+import ./grid { at }
+import ./market { Purse }
+
+// It has one root, and wants four units a week.
+const oak = Tree { number: 1, species: :oak, plot: 0, height: 5, purse: Purse { sugar: 40 } }
+const root = at(1, 1)
+const link = at(1, 2)
+
+// Each fungus reaches the root through `link`, and asks one of these prices.
+fn bidders(prices: [market.Price?; partner_count]) -> Fungi {
+  arrays.map(prices, price => {
+    var bidder = Fungus.new(at(1, 3))
+    bidder.network.add([link, root])
+    bidder.asks[root] = price
+    bidder.purse.phosphorus = 10
+    bidder
+  })
+}
+
+fn sellers(take tree: Tree, take fungi: Fungi) -> List<Size> {
+  trade(edit tree, :summer, edit fungi).map(sale => sale.seller)
+}
+
+test "a root passes two units from each fungus, the cheapest first" {
+  expect sellers(oak, bidders([6, 5, 3])) == [2, 2, 1, 1]
+}
+
+test "the favorite wins a tie and passes three units, but loses to a lower price" {
+  expect sellers(Tree { ..oak, favor: [0, 50, 0] }, bidders([4, 4, 4])) == [1, 1, 1, 0]
+  expect sellers(Tree { ..oak, favor: [0, 50, 0] }, bidders([3, 4, 3])) == [0, 0, 2, 2]
+}
+
+test "a fungus that's cut off from the root, or has closed it, sells nothing" {
+  var fungi = bidders([1, none, 8])
+  _ = fungi[0].network.sever(link)
+  expect sellers(oak, fungi) == [2, 2]
+}
