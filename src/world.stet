@@ -1,0 +1,166 @@
+// The whole wood, and what happens in it each week. It uses no ports, so a seed and the same moves
+// always give the same game.
+import arrays
+import random { Rng }
+import ./calendar { Season }
+import ./exchange { Fungi }
+import ./fungus { Fungus, Refusal }
+import ./grid { Cell }
+import ./market { Price, Purse, Sale }
+import ./soil { Soil }
+import ./tree {
+  Partner, Plot, Species, Tree, partner_count, plot_count, root_sites, weeks_to_starve,
+}
+
+pub const player: Partner = 0
+pub const names: [Str; partner_count] = ["You", "Agaric", "Amethyst"]
+
+const hearts = [grid.at(17, 4), grid.at(6, 4), grid.at(28, 4)]
+const first_species: [Species; plot_count] = [:birch, :birch, :hazel, :pine, :pine, :oak, :oak]
+
+// The chance in each winter week that a gale fells a full-grown tree.
+const gale_chance = 0.08
+
+// Something that the player should hear about. Trees are given by name.
+pub type Event =
+  | won_favor(Text)
+  | lost_favor(Text)
+  | starving(Text)
+  | starved(Text)
+  | blown_down(Text)
+  | died_back
+
+pub data News { week: Size, event: Event }
+
+pub data World {
+  rng: Rng,
+  soil: Soil,
+  trees: [Tree; plot_count],
+  fungi: Fungi,
+  week: Size = 0,
+  trees_planted: Size = plot_count,
+  news: List<News> = [],
+  // What happened in the week that has just ended.
+  sales: List<Sale> = [],
+  mined: [List<Cell>; partner_count] = [[], [], []],
+}
+
+pub fn World.new(seed: Int) -> World {
+  var rng = random.new(seed), species = first_species
+  rng.shuffle(edit species)
+  trees: [Tree; plot_count] = arrays.filled_by(plot => Tree {
+    number: plot + 1,
+    species: species[plot],
+    plot,
+    height: rng.between(4, 8),
+    purse: Purse { sugar: 20 },
+  })
+
+  clear = trees.flat_map(tree => copy root_sites(tree.plot)[..]) + hearts
+  soil = Soil.generate(edit rng, clear)
+  World { rng, soil, trees, fungi: arrays.map(hearts, heart => Fungus.new(heart)) }
+}
+
+pub fn World.season(self) -> Season { calendar.season(@week) }
+pub fn World.is_over(self) -> Bool { @week >= calendar.total_weeks }
+
+// Returns the plot of the tree that has a root in this cell.
+pub fn World.root_owner(self, cell: Cell) -> Plot? {
+  try @trees.find_where(tree => tree.roots().has(cell))
+}
+
+// Joins a cell to a fungus's heart by the cheapest threads.
+pub fn World.grow(edit self, who: Partner, target: Cell) {
+  plan = @soil.survey(@fungi[who].network).plan(target) else fail Refusal.stone
+  @fungi[who].grow(plan, @trees.first_where(tree => tree.roots().has(target)))
+}
+
+pub fn World.ask(edit self, who: Partner, root: Cell, price: Price?) {
+  @fungi[who].asks[root] = price
+}
+
+pub fn World.pass_week(edit self) {
+  require not @is_over()
+
+  // Who mines first and which tree buys first both rotate, since there may not be enough for all.
+  for turn in 0..partner_count {
+    who = (@week + turn) % partner_count
+    @mined[who] = @fungi[who].mine(edit @soil)
+  }
+
+  @sales.clear()
+  for plot in 0..plot_count { @bask(plot) }
+  for turn in 0..plot_count { @hold_market((@week + turn) % plot_count) }
+
+  for who in 0..partner_count {
+    @record_shade(who)
+    if not @fungi[who].feed() and who == player { @report(:died_back) }
+    @fungi[who].wither(edit @rng)
+  }
+
+  for plot in 0..plot_count { @age(plot) }
+  @week += 1
+}
+
+fn World.report(edit self, take event: Event) { @news.push(News { week: @week, event }) }
+
+fn World.bask(edit self, plot: Plot) {
+  light = @trees[plot].light(@trees, @season())
+  was_fed = @trees[plot].hungry_weeks == 0
+  @trees[plot].bask(light, @season())
+  if was_fed and @trees[plot].hungry_weeks > 0 { @report(:starving(@trees[plot].name())) }
+}
+
+fn World.hold_market(edit self, plot: Plot) {
+  season = @season()
+  edit tree = @trees[plot]
+  was_favored = tree.favorite() == player
+  sales = exchange.trade(edit tree, season, edit @fungi)
+  for sale in sales { @fungi[sale.seller].ledger.record_sale(tree, sale.price) }
+  tree.grow(sales.size)
+
+  // A tree that's asleep forgets nothing.
+  if tree.is_in_leaf(season) { tree.remember(sales) }
+  @sales.append(sales)
+
+  if (tree.favorite() == player) != was_favored {
+    @report(if was_favored { :lost_favor(tree.name()) } else { :won_favor(tree.name()) })
+  }
+}
+
+// Notes in each partner's account the sugar that its shade took from the fungus's other customers.
+fn World.record_shade(edit self, who: Partner) {
+  season = @season()
+  edit seller = @fungi[who]
+  customers = @trees.filter(tree => tree.roots().any(root => seller.price_at(root) is not none))
+  for caster in @trees {
+    edit account = seller.ledger.accounts.get(caster.number) else continue
+    others = @trees.filter(tree => tree.number != caster.number)
+    account.shade += customers.sum(tree => {
+      unshaded = tree.sugar_made(tree.light(others, season), season)
+      unshaded - tree.sugar_made(tree.light(@trees, season), season)
+    })
+  }
+}
+
+// Falling leaves and dead wood take a tree's phosphorus back to the soil.
+fn World.age(edit self, plot: Plot) {
+  season = @season()
+  edit tree = @trees[plot]
+  if season == :autumn {
+    shed = tree.purse.phosphorus / 20
+    tree.purse.phosphorus -= shed
+    @soil.scatter(tree.trunk(), shed)
+  }
+
+  is_starved = tree.hungry_weeks >= weeks_to_starve
+  is_felled =
+    season == :winter and tree.height == tree.species.max_height and @rng.chance(gale_chance)
+  if not (is_starved or is_felled) { return }
+
+  name = tree.name()
+  @soil.scatter(tree.trunk(), tree.purse.phosphorus)
+  @trees_planted += 1
+  tree = Tree { number: @trees_planted, species: Species.all[@rng.below(Species.all.size)], plot }
+  @report(if is_starved { :starved(name) } else { :blown_down(name) })
+}

@@ -1,0 +1,98 @@
+// The player is rich, and sells at the first root of each of these trees.
+fn selling_to(plots: [Plot]) -> World {
+  var world = World.new(1)
+  world.fungi[player].purse = Purse { sugar: 5000, phosphorus: 5000 }
+  for plot in plots { world.grow(player, root_sites(plot)[0]) }
+  world
+}
+
+fn World.pass_weeks(edit self, count: Size) {
+  for _ in 0..count { @pass_week() }
+}
+
+fn World.has_reported(self, event: Event) -> Bool { @news.any(news => news.event == event) }
+
+test "a seed repeats its wood" {
+  expect World.new(7).soil == World.new(7).soil and World.new(7).soil != World.new(8).soil
+}
+
+test "a tree that's fed grows and returns the favor, and the others stand still" {
+  var world = selling_to([3])
+  before = copy world.trees
+  world.pass_weeks(30)
+  expect world.trees[3].height > before[3].height and world.trees[4].height == before[4].height
+  expect world.has_reported(:won_favor(before[3].name()))
+
+  account = world.fungi[player].ledger.account(before[3])
+  expect account.reaching > 0 and account.units > 0 and account.earned == 4 * account.units
+}
+
+test "the ledger shows what one customer's shade takes from another" {
+  var world = selling_to([3, 4])
+  world.trees[3] = Tree { number: 4, species: :oak, plot: 3, height: 20 }
+  world.trees[4] = Tree { number: 5, species: :birch, plot: 4, height: 5 }
+  world.pass_week()
+
+  // In spring the birch would make 12, and it makes 4 in 40% of the light.
+  expect world.fungi[player].ledger.accounts.values().map(account => account.shade) == [8, 0]
+}
+
+test "a tree that starves in the shade gives way to a seedling" {
+  var world = World.new(1)
+  world.trees[3] = Tree { number: 4, species: :oak, plot: 3, height: 25 }
+  world.trees[4] = Tree { number: 5, species: :birch, plot: 4, height: 5 }
+  world.pass_weeks(weeks_to_starve)
+  expect world.has_reported(:starving("Birch 5")) and world.has_reported(:starved("Birch 5"))
+  expect world.trees[4].height == 1 and world.trees[4].number > plot_count
+}
+
+test "a gale fells a full-grown tree, and its phosphorus goes back to the soil" {
+  var world = World.new(1)
+  world.trees[0] = Tree {
+    number: 1,
+    species: :hazel,
+    plot: 0,
+    height: 10,
+    purse: Purse { phosphorus: 90 },
+  }
+
+  total = world.phosphorus()
+  world.pass_weeks(calendar.total_weeks)
+  expect world.has_reported(:blown_down("Hazel 1")) and world.phosphorus() == total
+}
+
+fn World.phosphorus(self) -> Int {
+  @soil.deposits.sum()
+    + @trees.sum(tree => tree.purse.phosphorus)
+    + @fungi.sum(one => one.purse.phosphorus)
+}
+
+type Move =
+  | grow(Partner, Cell)
+  | reach(Partner, Plot)
+  | ask(Partner, Plot, Price?)
+  | cut(Partner, u8)
+  | wait(u8)
+
+test "whatever the fungi do, no phosphorus is lost and each ledger balances" (
+  seed: Int,
+  moves: List<Move>,
+) {
+  var world = World.new(seed)
+  total = world.phosphorus()
+  for move in moves {
+    match move {
+      :grow(who, cell) => world.grow(who, cell) catch _ {}
+      :reach(who, plot) => world.grow(who, root_sites(plot)[0]) catch _ {}
+      :ask(who, plot, price) => world.ask(who, root_sites(plot)[0], price)
+      :cut(who, choice) => {
+        cells = world.fungi[who].network.joined_cells()
+        _ = world.fungi[who].network.sever(cells[choice % cells.size])
+      }
+      :wait(weeks) => world.pass_weeks(min(weeks % 30, calendar.total_weeks - world.week))
+    }
+
+    expect world.phosphorus() == total
+    expect world.fungi.all(one => one.purse.sugar == fungus.starting_sugar + one.ledger.balance())
+  }
+}
