@@ -1,6 +1,7 @@
 // A fungus, and all that it can do. The player's and its rivals live by the same rules.
 import random { Rng }
-import ./grid { Cell, cell_count }
+import ./calendar { Season }
+import ./grid { Cell, Column, cell_count }
 import ./ledger { Ledger }
 import ./market { Price, Purse }
 import ./network { Network }
@@ -24,9 +25,11 @@ pub data Fungus {
   // there.
   asks: [Price?; cell_count] = [some(opening_price); cell_count],
   ledger: Ledger = Ledger {},
+  mushrooms: List<Column> = [],  // those that are standing
+  score: Size = 0,               // all the mushrooms that it has raised
 }
 
-pub type Refusal = stone | already_joined | costs(Size)
+pub type Refusal = stone | already_joined | costs(Size) | not_autumn | no_surface
 
 pub fn Fungus.new(heart: Cell) -> Fungus { Fungus { network: Network.new(heart) } }
 
@@ -97,4 +100,36 @@ pub fn Fungus.wither(edit self, edit rng: Rng) {
   for cell in @network.cut_off_cells() {
     if rng.chance(withering_chance) { _ = @network.sever(cell) }
   }
+}
+
+// Each mushroom in an autumn costs more than the last, so hoarding for the final one doesn't pay.
+pub fn Fungus.mushroom_cost(self) -> Size { 30 + 10 * @mushrooms.size }
+
+// The joined threads just below the surface that have no mushroom yet.
+pub fn Fungus.fruiting_sites(self) -> List<Cell> {
+  claim every cell in result { @network.is_joined(cell) }
+
+  @network.joined_cells()
+    .filter(cell => grid.row(cell) == 0 and not @mushrooms.has(grid.column(cell)))
+}
+
+// Raises a mushroom, as close to `near` as it can.
+pub fn Fungus.fruit(edit self, season: Season, near: Cell) {
+  claim if fails { identical(self, old self) }
+  claim if succeeds {
+    @purse.sugar == old @purse.sugar - (old self).mushroom_cost()
+      and @mushrooms.last() is some(column)
+      and @network.is_joined(grid.at(column, 0))
+  }
+
+  if season != :autumn { fail Refusal.not_autumn }
+  sites = @fruiting_sites()
+  site = sites.min_by(cell => grid.distance(cell, near)) else fail Refusal.no_surface
+  cost = @mushroom_cost()
+  if cost > @purse.sugar { fail Refusal.costs(cost) }
+
+  @purse.sugar -= cost
+  @ledger.fruiting += cost
+  @mushrooms.push(grid.column(site))
+  @score += 1
 }

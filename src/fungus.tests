@@ -41,3 +41,14 @@ test "threads that are cut off wither, and joined ones don't" {
   for _ in 0..200 { fungus.wither(edit rng) }
   expect fungus.network == stretched(3).network
 }
+
+test "a mushroom needs autumn, a free joined thread at the surface, and more sugar than the last" {
+  var fungus = Fungus.new(at(5, 1))
+  fungus.network.add([at(6, 0), at(7, 0)])
+  expect fungus.fruit(:autumn, at(9, 9)) fails :no_surface
+  fungus.network.add([at(5, 0)])
+  expect fungus.fruit(:summer, at(9, 9)) fails :not_autumn
+  for _ in 0..2 { fungus.fruit(:autumn, at(9, 9)) }
+  expect fungus.mushrooms == [7, 6] and fungus.score == 2 and fungus.purse.sugar == 10
+  expect fungus.fruit(:autumn, at(9, 9)) fails :costs(50)
+}

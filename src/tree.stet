@@ -8,6 +8,8 @@ import ./market { Demand, Price, Purse, Sale }
 pub const partner_count = 3
 pub type Partner = Int where 0 <= it < partner_count
 
+pub const partners: List<Partner> = [0, 1, 2]
+
 pub type Percent = Int where 0 <= it <= 100
 
 // `limit` is the most that it pays for a unit, and `vigor` is the sugar that it makes, as a

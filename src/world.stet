@@ -79,6 +79,13 @@ pub fn World.ask(edit self, who: Partner, root: Cell, price: Price?) {
   @fungi[who].asks[root] = price
 }
 
+pub fn World.fruit(edit self, who: Partner, near: Cell) { @fungi[who].fruit(@season(), near) }
+
+// The fungi that have raised the most mushrooms.
+pub fn World.leaders(self) -> List<Partner> {
+  tree.partners.filter(who => @fungi.all(other => other.score <= @fungi[who].score))
+}
+
 pub fn World.pass_week(edit self) {
   require not @is_over()
 
@@ -96,6 +103,7 @@ pub fn World.pass_week(edit self) {
     @record_shade(who)
     if not @fungi[who].feed() and who == player { @report(:died_back) }
     @fungi[who].wither(edit @rng)
+    if @season() == :winter { @fungi[who].mushrooms.clear() }
   }
 
   for plot in 0..plot_count { @age(plot) }

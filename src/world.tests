@@ -61,6 +61,16 @@ test "a gale fells a full-grown tree, and its phosphorus goes back to the soil" 
   expect world.has_reported(:blown_down("Hazel 1")) and world.phosphorus() == total
 }
 
+test "mushrooms are gone by spring, but still count" {
+  var world = selling_to([])
+  expect world.leaders() == [0, 1, 2]
+  world.pass_weeks(24)
+  world.grow(player, grid.at(17, 0))
+  world.fruit(player, 0)
+  world.pass_weeks(24)
+  expect world.fungi[player].mushrooms.is_empty() and world.leaders() == [player]
+}
+
 fn World.phosphorus(self) -> Int {
   @soil.deposits.sum()
     + @trees.sum(tree => tree.purse.phosphorus)
@@ -72,6 +82,7 @@ type Move =
   | reach(Partner, Plot)
   | ask(Partner, Plot, Price?)
   | cut(Partner, u8)
+  | fruit(Partner, Cell)
   | wait(u8)
 
 test "whatever the fungi do, no phosphorus is lost and each ledger balances" (
@@ -89,6 +100,7 @@ test "whatever the fungi do, no phosphorus is lost and each ledger balances" (
         cells = world.fungi[who].network.joined_cells()
         _ = world.fungi[who].network.sever(cells[choice % cells.size])
       }
+      :fruit(who, near) => world.fruit(who, near) catch _ {}
       :wait(weeks) => world.pass_weeks(min(weeks % 30, calendar.total_weeks - world.week))
     }
 
