@@ -11,6 +11,7 @@ import ./soil { Soil }
 import ./tree {
   Partner, Plot, Species, Tree, partner_count, plot_count, root_sites, weeks_to_starve,
 }
+import ./vole { Vole }
 
 pub const player: Partner = 0
 pub const names: [Str; partner_count] = ["You", "Agaric", "Amethyst"]
@@ -21,6 +22,9 @@ const first_species: [Species; plot_count] = [:birch, :birch, :hazel, :pine, :pi
 // The chance in each winter week that a gale fells a full-grown tree.
 const gale_chance = 0.08
 
+// The chance that a vole arrives, in each week outside winter.
+const vole_chance = 0.15
+
 // Something that the player should hear about. Trees are given by name.
 pub type Event =
   | won_favor(Text)
@@ -29,6 +33,7 @@ pub type Event =
   | starved(Text)
   | blown_down(Text)
   | died_back
+  | bitten(cut_off: Size)
 
 pub data News { week: Size, event: Event }
 
@@ -39,6 +44,7 @@ pub data World {
   fungi: Fungi,
   week: Size = 0,
   trees_planted: Size = plot_count,
+  voles: List<Vole> = [],
   news: List<News> = [],
   // What happened in the week that has just ended.
   sales: List<Sale> = [],
@@ -107,6 +113,7 @@ pub fn World.pass_week(edit self) {
   }
 
   for plot in 0..plot_count { @age(plot) }
+  @move_voles()
   @week += 1
 }
 
@@ -171,4 +178,27 @@ fn World.age(edit self, plot: Plot) {
   @trees_planted += 1
   tree = Tree { number: @trees_planted, species: Species.all[@rng.below(Species.all.size)], plot }
   @report(if is_starved { :starved(name) } else { :blown_down(name) })
+}
+
+// A vole doesn't bite in the week that it arrives, so there's always some warning.
+fn World.move_voles(edit self) {
+  @voles.retain(vole => not vole.has_left())
+  for i in 0..@voles.size {
+    @voles[i].tunnel(edit @rng, @soil)
+    if @bite(@voles[i].cell) { @voles[i].bites_left -= 1 }
+  }
+
+  if @season() != :winter and @rng.chance(vole_chance) { @voles.push(Vole.new(edit @rng)) }
+}
+
+// Severs every fungus's thread in a cell, and returns whether there were any.
+fn World.bite(edit self, cell: Cell) -> Bool {
+  var has_bitten = false
+  for who in 0..partner_count {
+    if not @fungi[who].network.sever(cell) { continue }
+    has_bitten = true
+    if who == player { @report(:bitten(@fungi[who].network.cut_off_cells().size)) }
+  }
+
+  has_bitten
 }

@@ -71,6 +71,28 @@ test "mushrooms are gone by spring, but still count" {
   expect world.fungi[player].mushrooms.is_empty() and world.leaders() == [player]
 }
 
+test "a bite stops the trade beyond it, until it's mended" {
+  var world = selling_to([2])
+  root = root_sites(2)[0]
+  link = world.fungi[player].network.route(root)?.next else panic("the root is joined")
+  expect world.bite(link) and world.has_reported(:bitten(1))
+  world.pass_week()
+  expect world.sales.is_empty()
+  world.grow(player, root)
+  world.pass_week()
+  expect world.sales.size == 2
+}
+
+test "a vole leaves after two bites" {
+  var world = selling_to([])
+  world.fungi[player].network.add(grid.all)
+  world.voles = [Vole { cell: grid.at(9, 1), heading: 1, weeks_left: 99 }]
+  world.week = 36  // No other vole comes in winter.
+  world.pass_weeks(12)
+  expect world.voles.is_empty()
+  expect world.fungi[player].network.joined_cells().size == grid.cell_count - 2
+}
+
 fn World.phosphorus(self) -> Int {
   @soil.deposits.sum()
     + @trees.sum(tree => tree.purse.phosphorus)
