@@ -17,7 +17,7 @@ const stone_count = 12
 pub fn Soil.generate(edit rng: Rng, clear: [Cell]) -> Soil {
   var soil = Soil {}
   for cell in grid.all {
-    soil.hardness[cell] = 1 + grid.row(cell) / 3 + rng.below(3)
+    soil.hardness[cell] = 2 + grid.row(cell) / 2 + rng.below(3)
     soil.deposits[cell] = rng.below(4)
   }
 

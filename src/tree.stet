@@ -70,7 +70,7 @@ pub fn Tree.is_in_leaf(self, season: Season) -> Bool { season != :winter or @spe
 pub fn Tree.shade_at(self, column: Int, height: Int, season: Season) -> Percent {
   if not @is_in_leaf(season) { return 0 }
   depth = @height - height - (column - @trunk()).abs()
-  (depth * 6).clamp(0, 60)
+  (depth * 5).clamp(0, 45)
 }
 
 // The light that reaches a point under these trees. None of them shades its own top.

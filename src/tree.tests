@@ -6,8 +6,8 @@ fn sold(seller: Partner, price: Price, units: Size) -> List<Sale> {
 
 test "a tall tree shades a short neighbor, which then makes less sugar" {
   trees = [oak(0, 20), oak(1, 6), oak(6, 6)]
-  expect trees.map(tree => tree.light(trees, :summer)) == [100, 52, 100]
-  expect trees[1].sugar_made(52, :summer) == 10 and trees[2].sugar_made(100, :summer) == 20
+  expect trees.map(tree => tree.light(trees, :summer)) == [100, 60, 100]
+  expect trees[1].sugar_made(60, :summer) == 12 and trees[2].sugar_made(100, :summer) == 20
 }
 
 test "only pines shade, make sugar and buy in winter" {

@@ -19,11 +19,11 @@ pub const names: [Str; partner_count] = ["You", "Agaric", "Amethyst"]
 const hearts = [grid.at(17, 4), grid.at(6, 4), grid.at(28, 4)]
 const first_species: [Species; plot_count] = [:birch, :birch, :hazel, :pine, :pine, :oak, :oak]
 
-// The chance in each winter week that a gale fells a full-grown tree.
-const gale_chance = 0.08
+// The chance in each winter week that a gale fells a full-grown tree, for each meter of its height.
+const gale_chance = 0.002
 
 // The chance that a vole arrives, in each week outside winter.
-const vole_chance = 0.15
+const vole_chance = 0.09
 
 // Something that the player should hear about. Trees are given by name.
 pub type Event =
@@ -169,15 +169,24 @@ fn World.age(edit self, plot: Plot) {
   }
 
   is_starved = tree.hungry_weeks >= weeks_to_starve
-  is_felled =
-    season == :winter and tree.height == tree.species.max_height and @rng.chance(gale_chance)
+  is_felled = season == :winter
+    and tree.height == tree.species.max_height
+    and @rng.chance(gale_chance * F64(tree.height))
   if not (is_starved or is_felled) { return }
 
   name = tree.name()
   @soil.scatter(tree.trunk(), tree.purse.phosphorus)
-  @trees_planted += 1
-  tree = Tree { number: @trees_planted, species: Species.all[@rng.below(Species.all.size)], plot }
+  @plant(plot)
   @report(if is_starved { :starved(name) } else { :blown_down(name) })
+}
+
+// The seedling is of a species that can live in the light there. Hazel needs the least.
+fn World.plant(edit self, plot: Plot) {
+  @trees_planted += 1
+  @trees[plot] = Tree { number: @trees_planted, species: :hazel, plot }
+  light = @trees[plot].light(@trees, :summer)
+  suited = Species.all.filter(species => species.least_light <= light)
+  if @rng.choice(suited) is some(species) { @trees[plot].species = species }
 }
 
 // A vole doesn't bite in the week that it arrives, so there's always some warning.

@@ -33,16 +33,18 @@ test "the ledger shows what one customer's shade takes from another" {
   world.trees[4] = Tree { number: 5, species: :birch, plot: 4, height: 5 }
   world.pass_week()
 
-  // In spring the birch would make 12, and it makes 4 in 40% of the light.
-  expect world.fungi[player].ledger.accounts.values().map(account => account.shade) == [8, 0]
+  // In spring the birch would make 12, and it makes 6 in 55% of the light.
+  expect world.fungi[player].ledger.accounts.values().map(account => account.shade) == [6, 0]
 }
 
 test "a tree that starves in the shade gives way to a seedling" {
   var world = World.new(1)
   world.trees[3] = Tree { number: 4, species: :oak, plot: 3, height: 25 }
+  world.trees[5] = Tree { number: 6, species: :oak, plot: 5, height: 25 }
   world.trees[4] = Tree { number: 5, species: :birch, plot: 4, height: 5 }
   world.pass_weeks(weeks_to_starve)
   expect world.has_reported(:starving("Birch 5")) and world.has_reported(:starved("Birch 5"))
+  expect not world.trees[4].is_starving(world.trees[4].light(world.trees, :summer))
   expect world.trees[4].height == 1 and world.trees[4].number > plot_count
 }
 
@@ -50,15 +52,15 @@ test "a gale fells a full-grown tree, and its phosphorus goes back to the soil" 
   var world = World.new(1)
   world.trees[0] = Tree {
     number: 1,
-    species: :hazel,
+    species: :oak,
     plot: 0,
-    height: 10,
+    height: 30,
     purse: Purse { phosphorus: 90 },
   }
 
   total = world.phosphorus()
   world.pass_weeks(calendar.total_weeks)
-  expect world.has_reported(:blown_down("Hazel 1")) and world.phosphorus() == total
+  expect world.has_reported(:blown_down("Oak 1")) and world.phosphorus() == total
 }
 
 test "mushrooms are gone by spring, but still count" {
