@@ -38,7 +38,7 @@ pub fn Soil.generate(edit rng: Rng, clear: [Cell]) -> Soil {
 fn Soil.lay_vein(edit self, edit rng: Rng, start: Cell) {
   var cell = start
   for _ in 0..vein_steps {
-    @deposits[cell] += 2 + 4 * grid.row(cell) + rng.below(8)
+    @deposits[cell] += 2 * grid.row(cell) + rng.below(4)
     step = if rng.chance(0.5) { 1 } else { -1 }
     next = if rng.chance(0.7) { grid.shifted(cell, step, 0) } else { grid.shifted(cell, 0, step) }
     cell = next else cell

@@ -16,10 +16,10 @@ pub type Percent = Int where 0 <= it <= 100
 // percentage of the usual. It starves in less than `least_light`.
 pub table Species | title: Str | limit: Price | max_height: Size | units_per_meter: Size
     | vigor: Size | least_light: Percent {
-  birch | "Birch" | 5 | 20 | 16 | 100 | 45
-  hazel | "Hazel" | 6 | 10 | 24 | 120 | 15
-  pine  | "Pine"  | 6 | 26 | 30 | 90  | 35
-  oak   | "Oak"   | 8 | 30 | 28 | 130 | 30
+  birch | "Birch" | 5 | 20 | 20 | 100 | 45
+  hazel | "Hazel" | 6 | 10 | 26 | 120 | 15
+  pine  | "Pine"  | 6 | 26 | 40 | 90  | 35
+  oak   | "Oak"   | 8 | 30 | 40 | 130 | 30
 }
 
 // Where a tree can stand. When one dies, a seedling takes its place, and its roots use the same

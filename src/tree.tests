@@ -21,7 +21,7 @@ test "only pines shade, make sugar and buy in winter" {
 test "a tree that's fed grows to its full height, and puts out new roots" {
   var tree = oak(0, 5)
   expect tree.roots().size == 1
-  for _ in 0..7 { tree.grow(4) }
+  for _ in 0..10 { tree.grow(4) }
   expect tree.height == 6 and tree.roots().size == 2
   for _ in 0..1000 { tree.grow(4) }
   expect tree.height == 30 and tree.roots().size == 3
