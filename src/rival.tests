@@ -1,0 +1,64 @@
+import ./fungus
+import ./market { Purse }
+import ./tree { root_sites }
+import ./world { player }
+
+const root = root_sites(3)[0]
+
+// The player and rival 1 both sell at `root` of a rich oak, and the rival asks 6.
+fn contest(players_price: Price?) -> World {
+  var world = World.new(1)
+  world.trees[3] = Tree { number: 4, species: :oak, plot: 3, height: 4, purse: Purse { sugar: 40 } }
+  for who in 0..2 {
+    world.fungi[who].purse = Purse { sugar: 500, phosphorus: 40 }
+    world.grow(who, root)
+  }
+
+  world.ask(player, root, players_price)
+  world.ask(1, root, 6)
+  world.pass_week()
+  world
+}
+
+fn next_bid(world: World, temper: Temper) -> Price { bid(world, 1, temper, world.trees[3], root) }
+
+test "a rival bids down when it's undercut, as far as its floor" {
+  expect next_bid(contest(3), undercutter) == 5
+  expect next_bid(contest(3), Temper { floor: 6, patience: 1 }) == 6
+}
+
+test "a rival asks more when it has a tree to itself, or little to sell" {
+  var world = contest(none)
+  world.pass_week()
+  expect next_bid(world, undercutter) == 7
+
+  world = contest(3)
+  world.fungi[1].purse.phosphorus = 1
+  expect next_bid(world, undercutter) == 7
+}
+
+test "a rival mends its way to a customer" {
+  var world = contest(none)
+  link = world.fungi[1].network.route(root)?.next else panic("the root is joined")
+  expect world.fungi[1].network.sever(link)
+  expand(edit world, 1)
+  expect world.fungi[1].network.is_joined(root)
+}
+
+fn phosphorus(world: World) -> Int {
+  held = world.trees.map(tree => tree.purse) + world.fungi.map(one => one.purse)
+  world.soil.deposits.sum() + held.sum(purse => purse.phosphorus)
+}
+
+test "in a whole game the rivals thrive, no phosphorus is lost and their ledgers balance" {
+  var world = World.new(each(0..4))
+  total = phosphorus(world)
+  while not world.is_over() {
+    play_week(edit world)
+    expect phosphorus(world) == total
+    expect world.fungi.all(one => one.purse.sugar == fungus.starting_sugar + one.ledger.balance())
+  }
+
+  expect world.fungi[1].score >= 25 and world.fungi[2].score >= 25
+  expect world.fungi[player].score == 0
+}
