@@ -1,0 +1,170 @@
+// The lines of text above and below the picture.
+import extra/tui { Run }
+import /src/app { App }
+import /src/calendar
+import /src/exchange
+import /src/fungus { max_phosphorus }
+import /src/soil { Plan }
+import /src/tree { Tree, partners }
+import /src/world { Event, names, player }
+import ./palette { Rgb, bad, faint, good, plain }
+
+// How many weeks a piece of news stays up.
+const news_weeks = 3
+
+pub fn run(text: Str, rgb: Rgb = plain, bold: Bool = false) -> Run {
+  Run { text, style: palette.ink(rgb, bold: bold) }
+}
+
+pub fn header(app: App) -> List<Run> {
+  (week, me) = (app.world.week, app.me())
+  income = app.world.sales.sum(sale => if sale.seller == player { sale.price } else { 0 })
+  net = income + 1 - me.upkeep()
+  date = "{app.world.season().title} {calendar.week_of_season(week)}, year {calendar.year(week)}/{calendar.years}"
+  var runs: List<Run> = [
+    run(
+      (if app.is_paused { "||" } else { app.pace.title }).pad_end(3),
+      if app.is_paused { bad } else { good },
+    ),
+    run(date.pad_end(21)),
+    run("Sugar {me.purse.sugar}", palette.white, bold: true),
+    run(" {signed(net)}  ", if net < 0 { bad } else { good }),
+    run(
+      "Phosphorus {me.purse.phosphorus}/{max_phosphorus} +{app.world.mined[player].size} ",
+      palette.phosphorus,
+    ),
+  ]
+  for who in partners {
+    runs.push(run(" ♠{app.world.fungi[who].score}", palette.fungi[who], bold: true))
+  }
+
+  runs
+}
+
+pub fn signed(number: Int) -> Text {
+  if number > 0 { "+{number}" } else { "{number}" }
+}
+
+// Two lines about what's under the cursor.
+pub fn inspection(app: App, plan: Plan?) -> [List<Run>; 2] {
+  if app.world.root_owner(app.cursor) is some(plot) {
+    tree = app.world.trees[plot]
+    return [tree_line(app, tree), bids_line(app, tree) + growth(app, plan)]
+  }
+
+  deposit = app.world.soil.deposits[app.cursor]
+  place = if plan is none {
+    "Stone"
+  } else if app.cursor == app.me().network.heart {
+    "Your heart"
+  } else {
+    "Soil"
+  }
+
+  threads = app.me().network.joined_cells().size
+  [
+    [run(place, bold: true), run("  {deposit} phosphorus", palette.phosphorus)],
+    [run("Upkeep {app.me().upkeep()} a week for {threads.with_noun("thread", "threads")}  ", faint)]
+      + growth(app, plan),
+  ]
+}
+
+fn tree_line(app: App, tree: Tree) -> List<Run> {
+  season = app.world.season()
+  light = tree.light(app.world.trees, season)
+  demand = tree.demand(season)
+  name = run("{tree.name()}, {tree.height} m", bold: true)
+  if not tree.is_in_leaf(season) {
+    return [name, run("  asleep until spring, when it pays up to {demand.limit}")]
+  }
+
+  [
+    name,
+    run("  {light}% light", if tree.is_starving(light) { bad } else { plain }),
+    run("  sugar {tree.purse.sugar} +{tree.sugar_made(light, season)}"),
+    run("  wants {demand.units} a week, pays up to {demand.limit}"),
+  ]
+}
+
+// Each fungus's prices at all of this tree's roots, and what it sold there last week.
+fn bids_line(app: App, tree: Tree) -> List<Run> {
+  offers = exchange.offers_to(tree, app.world.fungi)
+  var runs = List<Run>()
+  for who in partners {
+    prices = offers.filter(offer => offer.seller == who).map(offer => "{offer.price}")
+    if prices.is_empty() { continue }
+    sold = app.world.sales.count(sale => sale.seller == who and tree.roots().has(sale.root))
+    heart = if tree.favorite() == who { "♥" } else { "" }
+    runs.push(run("{heart}{names[who]} {prices.join("/")} sold {sold}  ", palette.fungi[who]))
+  }
+
+  if runs.is_empty() { [run("No offers  ", faint)] } else { runs }
+}
+
+fn growth(app: App, plan: Plan?) -> List<Run> {
+  some(route) = plan else return []
+  if route.cells.is_empty() { return [] }
+  verb = if app.me().network.has(app.cursor) { "mend" } else { "grow" }
+  [
+    run(
+      "Enter: {verb} for {route.cost}",
+      if route.cost <= app.me().purse.sugar { good } else { bad },
+      bold: true,
+    ),
+  ]
+}
+
+// The one thing that the player most needs to hear.
+pub fn message(app: App) -> Run {
+  if not app.complaint.is_empty() { return run(app.complaint, bad) }
+  recent = app.world.news.filter(news => news.week + news_weeks >= app.world.week)
+  cut_off = app.me().network.cut_off_cells().size
+  if cut_off > 0 {
+    return run(
+      "{cut_off.with_noun("thread is", "threads are")} cut off and withering. Press m, then Enter, to mend.",
+      bad,
+    )
+  }
+
+  // Favor changes hands often, so it doesn't push other news aside.
+  weighty = recent.last_where(news => news.event is not :won_favor(_) | :lost_favor(_))
+  if (weighty else recent.last()) is some(news) {
+    announcement(news.event)
+  } else {
+    run(hint(app), faint)
+  }
+}
+
+fn announcement(event: Event) -> Run {
+  match event {
+    :won_favor(name) =>
+      run("{name} now favors you: you win its ties, and its roots take more.", good)
+    :lost_favor(name) => run("{name} no longer favors you.")
+    :starving(name) => run("{name} is starving in the shade.", bad)
+    :starved(name) => run("{name} has died in the shade. A seedling takes its place.", bad)
+    :blown_down(name) => run("A gale has felled {name}, and light floods the gap.")
+    :died_back => run("You can't pay your upkeep, so your farthest threads are dying.", bad)
+    :bitten(_) => run("A vole bit through one of your threads.", bad)
+  }
+}
+
+fn hint(app: App) -> Text {
+  me = app.me()
+  roots = app.world.trees.flat_map(tree => tree.roots())
+  is_mining = me.network.joined_cells().any(cell => app.world.soil.deposits[cell] >= 4)
+  if not roots.any(root => me.network.is_joined(root)) {
+    "Find a customer: Tab goes to a root, and Enter grows a thread to it."
+  } else if not is_mining and me.purse.phosphorus < max_phosphorus / 2 {
+    "You need phosphorus: move to a blue vein, and press Enter."
+  } else if app.world.season() == :autumn {
+    "Autumn! Press f to raise a mushroom for {me.mushroom_cost()} sugar. The most mushrooms wins."
+  } else if app.is_paused {
+    "Paused. Space lets the weeks run, and . passes just one."
+  } else if app.world.season() == :winter {
+    "Only pines trade in winter. Press > to hurry, or x to prune a spent thread."
+  } else if me.purse.phosphorus == 0 {
+    "You're selling all that you mine. Dig more, or ask more."
+  } else {
+    "Trees buy the cheapest first. Press 1 to 9 at a root to set your price."
+  }
+}
