@@ -14,10 +14,14 @@ pub table Pace | title: Str | ticks_per_week: Size {
   fast         | "▶▶"       | 5
 }
 
+pub type Page = wood | ledger
+
 pub data App {
   seed: u32,
   world: World,
   cursor: Cell,
+  page: Page = :wood,
+  ledger_scroll: Size = 0,
   is_paused: Bool = true,
   pace: Pace = :slow,
   ticks: Size = 0,
@@ -43,7 +47,20 @@ pub fn App.next_week(edit self) {
   @ticks_this_week = 0
   @complaint.clear()
   rival.play_week(edit @world)
+  if @world.is_over() { @open(:ledger) }
 }
+
+// Time stands still on every page but the wood.
+pub fn App.is_running(self) -> Bool { @page == :wood and not @is_paused and not @world.is_over() }
+
+pub fn App.open(edit self, page: Page) { (@page, @ledger_scroll) = (page, 0) }
+
+// Stops where the last partnership is on the last of the `visible` rows.
+pub fn App.scroll_ledger(edit self, step: Int, visible: Size) {
+  @ledger_scroll = (@ledger_scroll + step).clamp(0, max(@me().ledger.accounts.size - visible, 0))
+}
+
+pub fn App.start_next_game(edit self) { self = App.new(@seed +% 1) }
 
 pub fn App.move_cursor(edit self, right: Int, down: Int) {
   if grid.shifted(@cursor, right, down) is some(cell) { @cursor = cell }

@@ -1,10 +1,11 @@
 // How the screen is laid out, and what each key does.
 import extra/term_ui as ui
 import extra/tui { Frame, Key, Mods, Run }
-import ./app { App, tick_time }
+import ./app { App, Page, tick_time }
 import ./grid
 import ./market { Price }
 import ./screen/canopy
+import ./screen/pages
 import ./screen/palette
 import ./screen/status { run }
 import ./screen/underground { Scale }
@@ -14,15 +15,6 @@ const min_rows = 24
 
 // One line above the picture, and four below it.
 const text_rows = 5
-
-const wood_keys = [
-  ("Tab", "root"),
-  ("Enter", "grow"),
-  ("1-9", "price"),
-  ("f", "fruit"),
-  ("Space", "pause"),
-  ("q", "quit"),
-]
 
 // This runs again after every key or timer, so the state changes only inside a handler.
 pub fn show(edit app: App) {
@@ -36,7 +28,7 @@ pub fn show(edit app: App) {
     }
 
     ui.intercept_keys(event => event is :key(key, mods) and press(edit app, key, mods))
-    if not app.is_paused and ui.every("tick", tick_time) { app.tick() }
+    if app.is_running() and ui.every("tick", tick_time) { app.tick() }
     if ui.is_pressed(:char('q')) { ui.quit() }
     ui.canvas((edit frame) => draw(edit frame, app))
   })
@@ -46,12 +38,34 @@ pub fn show(edit app: App) {
 fn press(edit app: App, key: Key, mods: Mods) -> Bool {
   if mods.has_ctrl or key == :char('q') { return false }
   app.complaint.clear()
+  match app.page {
+    _ if app.world.is_over() and key == :char('n') => app.start_next_game()
+    :wood => press_in_wood(edit app, key, mods)
+    :ledger => press_in_ledger(edit app, key)
+  }
+
+  true
+}
+
+fn press_in_ledger(edit app: App, key: Key) {
+  match key {
+    :up | :char('w') => app.scroll_ledger(-1, pages.ledger_rows)
+    :down | :char('s') => app.scroll_ledger(1, pages.ledger_rows)
+    :char('l') | :escape => app.open(:wood)
+    else => {}
+  }
+}
+
+// Once the game is over, the wood can be looked at but not changed.
+fn press_in_wood(edit app: App, key: Key, mods: Mods) {
   match key {
     :left | :char('a') => app.move_cursor(-1, 0)
     :right | :char('d') => app.move_cursor(1, 0)
     :up | :char('w') => app.move_cursor(0, -1)
     :down | :char('s') => app.move_cursor(0, 1)
     :tab => app.visit_root(not mods.has_shift)
+    :char('l') => app.open(:ledger)
+    _ if app.world.is_over() => {}
     :char('m') => app.visit_break()
     :enter => app.grow()
     :char('x') => app.cut()
@@ -65,11 +79,8 @@ fn press(edit app: App, key: Key, mods: Mods) -> Bool {
     :char(char) => if char.to_digit(10) is some(digit) { app.ask(Price.of(digit)) }
     else => {}
   }
-
-  true
 }
 
-// The picture grows with the window, in whole cells, and is centered in it.
 fn draw(edit frame: Frame, app: App) {
   for row in 0..frame.rows {
     frame.put(0, row, " ".repeat(frame.columns), palette.ink(palette.plain))
@@ -77,6 +88,20 @@ fn draw(edit frame: Frame, app: App) {
 
   if frame.columns < min_columns or frame.rows < min_rows { return }
 
+  match app.page {
+    :wood => draw_wood(edit frame, app)
+    :ledger => draw_page(edit frame, app, pages.ledger(app.world, app.ledger_scroll))
+  }
+}
+
+fn draw_page(edit frame: Frame, app: App, lines: [List<Run>]) {
+  (left, top) = ((frame.columns - min_columns) / 2 + 1, (frame.rows - min_rows) / 2)
+  for i, line in lines { frame.put_row(left, top + i, line) }
+  frame.put_row(left, top + min_rows - 1, key_line(app))
+}
+
+// The picture grows with the window, in whole cells, and is centered in it.
+fn draw_wood(edit frame: Frame, app: App) {
   scale = Scale {
     width: min(frame.columns / grid.columns, 5),
     height: if frame.rows >= 40 { 2 } else { 1 },
@@ -98,14 +123,22 @@ fn draw(edit frame: Frame, app: App) {
   )
 
   [first, second] = status.inspection(app, plan)
-  for i, line in [first, second, [status.message(app)], key_line(wood_keys)] {
+  for i, line in [first, second, [status.message(app)], key_line(app)] {
     frame.put_row(left + 1, top + 1 + sky_rows + soil_rows + i, line)
   }
 }
 
-fn key_line(keys: [(Str, Str)]) -> List<Run> {
+table key_help(page: Page, is_over: Bool) -> Str {
+  :wood   | false => "Tab root, Enter grow, 1-9 price, f fruit, Space pause, l ledger, q quit"
+  :wood   | true  => "Tab root, l ledger, n new wood, q quit"
+  :ledger | false => "↑↓ scroll, l back, q quit"
+  :ledger | true  => "↑↓ scroll, l see the wood, n new wood, q quit"
+}
+
+fn key_line(app: App) -> List<Run> {
   var runs = List<Run>()
-  for (key, action) in keys {
+  for entry in key_help(app.page, app.world.is_over()).split(',') {
+    (key, some(action)) = entry.trim().cut(' ') else panic("each entry is a key and an action")
     runs += [run(key, bold: true), run(" {action}  ", palette.faint)]
   }
 

@@ -1,4 +1,6 @@
 // A Session runs the view with no terminal.
+import ./calendar
+import ./tree { Tree }
 import ./world { player }
 
 type Game { app: App = App.new(1), session: ui.Session = ui.Session.new((80, 24)) }
@@ -80,4 +82,65 @@ test "weeks pass only while the game runs, and fits its window" {
   game.session.resize((79, 24))
   game.wait(20)
   expect game.app.world.week == 3 and game.type_keys("").contains("needs a window")
+}
+
+fn words_of_line(screen: Str, start: Str) -> Text {
+  line = screen.lines().first_where(line => line.trim().starts_with(start)) else return ""
+  line.words().list().join(" ")
+}
+
+test "the ledger shows which partnerships paid" {
+  var game = Game {}
+  expect game.type_keys("l").contains("no partnerships yet")
+
+  edit me = game.app.world.fungi[player]
+  me.ledger.overhead = 6
+  me.ledger.account(Tree { number: 99, species: :oak, plot: 0 }).reaching = 10
+  edit account = me.ledger.account(Tree { number: 1, species: :pine, plot: 0 })
+  (account.units, account.earned, account.reaching, account.shade) = (9, 40, 4, 7)
+
+  screen = game.type_keys("")
+  expect words_of_line(screen, "Pine 1") == "Pine 1 9 40 -4 -6 7 +30 ████████████"
+  expect words_of_line(screen, "Oak 99") == "Oak 99 † 0 0 -10 0 0 -10 ░░░░"
+  expect screen.contains("40 from trees") and screen.contains("20 on threads and upkeep")
+  expect game.type_keys("l").contains("Phosphorus")
+}
+
+test "a long ledger scrolls to its end, while time stands still" {
+  var game = Game {}
+  for number in 20..35 {
+    game.app.world.fungi[player].ledger.record_sale(Tree { number, species: :oak, plot: 0 }, 1)
+  }
+
+  expect not game.type_keys(" l").contains("Oak 34")
+  expect game.type_keys("sssss").contains("Oak 34") and game.app.ledger_scroll == 3
+  game.wait(40)
+  expect game.app.world.week == 0
+}
+
+// The screen after the last week, which the rivals begin with 100 mushrooms each.
+fn Game.finish(edit self, score: Size) -> Text {
+  @app.world.week = calendar.total_weeks - 1
+  for who, points in [score, 100, 100] { @app.world.fungi[who].score = points }
+  for who in 1..3 { @app.world.fungi[who].purse.sugar = 0 }
+  @type_keys(".")
+}
+
+test "the game ends on the ledger, which names the winners" {
+  var won = Game {}, lost = Game {}
+  expect won.finish(101).contains("you win")
+  expect lost.finish(99).contains("a tie between Agaric and Amethyst")
+}
+
+test "a finished wood can't be changed, and only then does n start another" {
+  var game = Game {}
+  _ = game.type_keys("n")
+  expect game.app.seed == 1
+
+  _ = game.finish(0)
+  before = copy game.app.world.fungi
+  expect game.type_keys("l\t\r7. ").contains("The game is over")
+  game.wait(40)
+  expect game.app.world.fungi == before
+  expect game.type_keys("n").contains("Spring 1, year 1") and game.app.seed == 2
 }

@@ -103,7 +103,7 @@ fn bids_line(app: App, tree: Tree) -> List<Run> {
 
 fn growth(app: App, plan: Plan?) -> List<Run> {
   some(route) = plan else return []
-  if route.cells.is_empty() { return [] }
+  if route.cells.is_empty() or app.world.is_over() { return [] }
   verb = if app.me().network.has(app.cursor) { "mend" } else { "grow" }
   [
     run(
@@ -116,6 +116,7 @@ fn growth(app: App, plan: Plan?) -> List<Run> {
 
 // The one thing that the player most needs to hear.
 pub fn message(app: App) -> Run {
+  if app.world.is_over() { return run("The game is over.") }
   if not app.complaint.is_empty() { return run(app.complaint, bad) }
   recent = app.world.news.filter(news => news.week + news_weeks >= app.world.week)
   cut_off = app.me().network.cut_off_cells().size

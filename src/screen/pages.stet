@@ -1,0 +1,91 @@
+// The pages of text that take the place of the picture.
+import extra/tui { Run }
+import /src/calendar
+import /src/fungus { starting_sugar }
+import /src/ledger { Line }
+import /src/tree { partners }
+import /src/world { World, names, player }
+import ./palette { bad, faint, good }
+import ./status { run, signed }
+
+// The partnerships that the ledger shows at once.
+pub const ledger_rows = 12
+
+const bar_width = 12
+
+// `first` is how far the list of partnerships has been scrolled.
+pub fn ledger(world: World, first: Size) -> List<List<Run>> {
+  me = world.fungi[player]
+  lines = me.ledger.lines()
+  largest = lines.map(line => line.profit().abs()).max() else 0
+  headings = figures(["Sold", "Earned", "Threads", "Overhead", "Shade", "Profit"])
+
+  var page: List<List<Run>> = [
+    [title(world)],
+    standings(world),
+    [],
+    [run("Tree".pad_end(11) + headings, faint)],
+  ]
+  for line in lines[first..].first_items(ledger_rows) {
+    page.push(partnership(world, line, largest))
+  }
+
+  if lines.is_empty() { page.push([run("You have no partnerships yet.")]) }
+  page.grow_to(4 + ledger_rows, [])
+
+  hidden = lines.size - ledger_rows
+  earned = lines.sum(line => line.account.earned)
+  spent = lines.sum(line => line.account.reaching) + me.ledger.overhead
+  page + [
+    [run(if hidden > 0 { "↑ {first} more  ↓ {hidden - first} more" } else { "" }, faint)],
+    [run("In:  {starting_sugar} to start, {earned} from trees, {me.ledger.foraged} foraged")],
+    [
+      run("Out: {spent} on threads and upkeep, {me.ledger.fruiting} on mushrooms.  "),
+      run("{me.purse.sugar} left", bold: true),
+    ],
+    [],
+    [run("Overhead is upkeep and digging, shared by the phosphorus sold. † has died.", faint)],
+    [run("Shade is the sugar that a tree kept your other customers from making.", faint)],
+  ]
+}
+
+fn title(world: World) -> Run {
+  leaders = world.leaders()
+  text = if not world.is_over() {
+    "The ledger, in year {calendar.year(world.week)}"
+  } else if leaders == [player] {
+    "The last autumn is over, and you win. Your spores will seed the next wood."
+  } else if leaders.size > 1 {
+    "The last autumn is over, in a tie between {leaders.map(who => names[who]).join(" and ")}."
+  } else {
+    "The last autumn is over, and {names[leaders[0]]} wins."
+  }
+
+  run(text, palette.white, bold: true)
+}
+
+fn standings(world: World) -> List<Run> {
+  ranked = partners.sorted_by(who => -world.fungi[who].score)
+  ranked.map(
+    who => run("{names[who]} ♠{world.fungi[who].score}   ", palette.fungi[who], bold: true)
+  )
+}
+
+fn figures(cells: [Text]) -> Text { cells.map(cell => cell.pad_start(9)).join("") }
+
+fn partnership(world: World, line: Line, largest: Int) -> List<Run> {
+  (account, profit) = (line.account, line.profit())
+  is_alive = world.trees.any(tree => tree.number == line.number)
+  name = if is_alive { account.name } else { "{account.name} †" }
+  amounts = [account.units, account.earned, -account.reaching, -line.overhead, account.shade]
+  bar = if profit == 0 {
+    ""
+  } else {
+    (if profit > 0 { "█" } else { "░" }).repeat((bar_width * profit.abs()).ceil_div(largest))
+  }
+
+  [
+    run(name.pad_end(11) + figures(amounts.map(amount => "{amount}"))),
+    run("{figures([signed(profit)])} {bar}", if profit < 0 { bad } else { good }),
+  ]
+}
