@@ -14,13 +14,13 @@ pub table Pace | title: Str | ticks_per_week: Size {
   fast         | "▶▶"       | 5
 }
 
-pub type Page = wood | ledger
+pub type Page = wood | ledger | help | leaving
 
 pub data App {
   seed: u32,
   world: World,
   cursor: Cell,
-  page: Page = :wood,
+  page: Page = :help,
   ledger_scroll: Size = 0,
   is_paused: Bool = true,
   pace: Pace = :slow,
@@ -60,7 +60,10 @@ pub fn App.scroll_ledger(edit self, step: Int, visible: Size) {
   @ledger_scroll = (@ledger_scroll + step).clamp(0, max(@me().ledger.accounts.size - visible, 0))
 }
 
-pub fn App.start_next_game(edit self) { self = App.new(@seed +% 1) }
+// Nothing is saved, so quitting a game that's under way needs a second key.
+pub fn App.has_game_to_lose(self) -> Bool { @world.week > 0 and not @world.is_over() }
+
+pub fn App.start_next_game(edit self) { self = App { ..App.new(@seed +% 1), page: :wood } }
 
 pub fn App.move_cursor(edit self, right: Int, down: Int) {
   if grid.shifted(@cursor, right, down) is some(cell) { @cursor = cell }

@@ -29,19 +29,21 @@ pub fn show(edit app: App) {
 
     ui.intercept_keys(event => event is :key(key, mods) and press(edit app, key, mods))
     if app.is_running() and ui.every("tick", tick_time) { app.tick() }
-    if ui.is_pressed(:char('q')) { ui.quit() }
     ui.canvas((edit frame) => draw(edit frame, app))
   })
 }
 
 // Returns false for a key that's left to the library, such as Ctrl-C.
 fn press(edit app: App, key: Key, mods: Mods) -> Bool {
-  if mods.has_ctrl or key == :char('q') { return false }
+  if mods.has_ctrl { return false }
   app.complaint.clear()
   match app.page {
+    :leaving => if key == :char('y') { ui.quit() } else { app.open(:wood) }
+    _ if key == :char('q') => if app.has_game_to_lose() { app.open(:leaving) } else { ui.quit() }
     _ if app.world.is_over() and key == :char('n') => app.start_next_game()
     :wood => press_in_wood(edit app, key, mods)
     :ledger => press_in_ledger(edit app, key)
+    :help => app.open(:wood)
   }
 
   true
@@ -65,6 +67,7 @@ fn press_in_wood(edit app: App, key: Key, mods: Mods) {
     :down | :char('s') => app.move_cursor(0, 1)
     :tab => app.visit_root(not mods.has_shift)
     :char('l') => app.open(:ledger)
+    :char('?') => app.open(:help)
     _ if app.world.is_over() => {}
     :char('m') => app.visit_break()
     :enter => app.grow()
@@ -89,8 +92,9 @@ fn draw(edit frame: Frame, app: App) {
   if frame.columns < min_columns or frame.rows < min_rows { return }
 
   match app.page {
-    :wood => draw_wood(edit frame, app)
+    :wood | :leaving => draw_wood(edit frame, app)
     :ledger => draw_page(edit frame, app, pages.ledger(app.world, app.ledger_scroll))
+    :help => draw_page(edit frame, app, pages.help(app.seed))
   }
 }
 
@@ -129,10 +133,12 @@ fn draw_wood(edit frame: Frame, app: App) {
 }
 
 table key_help(page: Page, is_over: Bool) -> Str {
-  :wood   | false => "Tab root, Enter grow, 1-9 price, f fruit, Space pause, l ledger, q quit"
-  :wood   | true  => "Tab root, l ledger, n new wood, q quit"
-  :ledger | false => "↑↓ scroll, l back, q quit"
-  :ledger | true  => "↑↓ scroll, l see the wood, n new wood, q quit"
+  :wood    | false => "Tab root, Enter grow, 1-9 price, f fruit, Space pause, l ledger, ? help"
+  :wood    | true  => "Tab root, l ledger, n new wood, q quit"
+  :ledger  | false => "↑↓ scroll, l back, q quit"
+  :ledger  | true  => "↑↓ scroll, l see the wood, n new wood, q quit"
+  :help    | _     => "Enter go to the wood, q quit"
+  :leaving | _     => "y quit, n keep playing"
 }
 
 fn key_line(app: App) -> List<Run> {

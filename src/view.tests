@@ -3,7 +3,10 @@ import ./calendar
 import ./tree { Tree }
 import ./world { player }
 
-type Game { app: App = App.new(1), session: ui.Session = ui.Session.new((80, 24)) }
+type Game {
+  app: App = App { ..App.new(1), page: :wood },
+  session: ui.Session = ui.Session.new((80, 24)),
+}
 
 // Returns the text on the screen after these keys.
 fn Game.type_keys(edit self, keys: Str) -> Text {
@@ -143,4 +146,39 @@ test "a finished wood can't be changed, and only then does n start another" {
   game.wait(40)
   expect game.app.world.fungi == before
   expect game.type_keys("n").contains("Spring 1, year 1") and game.app.seed == 2
+}
+
+test "the game opens on its help, which any key leaves" {
+  var game = Game { app: App.new(5) }
+  expect game.type_keys("").contains("seed 5")
+  expect game.type_keys("\r").contains("Sugar 80 ")
+  expect game.type_keys("?").contains("You are the golden fungus")
+}
+
+test "q asks before it ends a game that's under way" {
+  var game = Game {}
+  expect game.type_keys(".q").contains("Leave this wood?")
+  expect not game.type_keys("n").contains("Leave this wood?") and not game.session.has_quit()
+  _ = game.type_keys("qy")
+  expect game.session.has_quit()
+}
+
+type Step = key(u8) | weeks(u8) | resize(columns: u8, rows: u8)
+
+test "no keys or window size break the screen, or the player's ledger" (
+  seed: u32,
+  steps: List<Step>,
+) {
+  keys = "wasd\t\t\r\r\r019+-xmfl?n> \x1b".char_list()
+  var game = Game { app: App.new(seed) }
+  for step in steps.first_items(20) {
+    match step {
+      :key(choice) => _ = game.type_keys("{keys[choice % keys.size]}")
+      :weeks(count) => for _ in 0..count % 16 { game.app.next_week() }
+      :resize(columns, rows) => game.session.resize((columns, rows % 64))
+    }
+
+    _ = game.type_keys("")
+    expect game.app.me().purse.sugar == 80 + game.app.me().ledger.balance()
+  }
 }

@@ -1,6 +1,6 @@
 // Types into the built program, PROGRAM, on a terminal of its own, and checks what it draws.
 //
-// Keep this to starting, a key or two and quitting. Test whole screens with a ui.Session.
+// It plays one game to its end. Whole screens are tested with a ui.Session, in src/view.tests.
 import exec
 import net
 import settings
@@ -29,9 +29,15 @@ fn main() {
   :started(child) = exec.start(program, options) else panic("it didn't start")
   terminal = Exec.stream(child, :input) else panic("it has no terminal")
   var screen = tui.Pane.new(80, 24, 0)
+  wait_for(terminal, edit screen, "You are the golden fungus")
+  terminal.add("\r".bytes)
   wait_for(terminal, edit screen, "Spring 1,")
   terminal.add(".".bytes)
   wait_for(terminal, edit screen, "Spring 2,")
+
+  // The rest of a whole game, a week at a time.
+  terminal.add(".".repeat(275).bytes)
+  wait_for(terminal, edit screen, "The last autumn is over")
   terminal.add("q".bytes)
 
   // Read to the end, since it can't end while the terminal's buffer is full.

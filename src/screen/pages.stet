@@ -89,3 +89,76 @@ fn partnership(world: World, line: Line, largest: Int) -> List<Run> {
     run("{figures([signed(profit)])} {bar}", if profit < 0 { bad } else { good }),
   ]
 }
+
+const story = """
+  You are the golden fungus. Mine phosphorus from the soil, and sell it to the
+  trees for sugar. Spend sugar on threads and, each autumn, on mushrooms.
+  Whoever raises the most mushrooms in six years wins.
+
+  A tree buys the cheapest offer first. Its favorite, who has lately given it
+  the best bargains, wins ties and can sell 3 a week at each root, not just 2.
+  Trees that you feed grow tall, and shade their neighbors into poverty.
+  """
+
+const keys = [
+  ("Arrows, wasd", "move the cursor", "Space", "run or pause"),
+  ("Tab, Shift-Tab", "go to the next root", ".", "pass one week"),
+  ("Enter", "grow threads to the cursor", ">", "fast or slow"),
+  ("1-9, + -", "set a root's price (0 closes)", "l", "ledger"),
+  ("f", "raise a mushroom", "?", "this page"),
+  ("x, m", "cut a thread, find a break", "q", "quit"),
+]
+
+pub fn help(seed: u32) -> List<List<Run>> {
+  [gold, red, violet] = palette.fungi
+  var page: List<List<Run>> = [
+    [run("The Market Under the Wood", gold, bold: true), run("   seed {seed}", faint)],
+    [],
+  ]
+  for line in story.lines() { page.push([run(line)]) }
+  page += [
+    [],
+    [
+      run("◆━━", gold),
+      run(" you   "),
+      run("◆──", red),
+      run(" {names[1]}   "),
+      run("◆──", violet),
+      run(" {names[2]}   "),
+      run("╌╌╌", faint),
+      run(" cut off: can't mine or trade"),
+    ],
+    [
+      run("⢕⡪⣕", palette.phosphorus),
+      run(" phosphorus   "),
+      badge("○", palette.root_tip),
+      run(" a root   "),
+      badge("4", gold),
+      badge("3", red),
+      run(" your price there, and the best rival's"),
+    ],
+    [
+      run("♥", gold),
+      run(" a tree's favorite   "),
+      run("♠", gold),
+      run(" a mushroom   "),
+      badge("~>", palette.vole),
+      run(" a vole, which bites threads"),
+    ],
+    [],
+  ]
+  for (key, action, other_key, other_action) in keys {
+    page.push([
+      run(key.pad_end(16), bold: true),
+      run(action.pad_end(33)),
+      run(other_key.pad_end(7), bold: true),
+      run(other_action),
+    ])
+  }
+
+  page
+}
+
+fn badge(text: Str, rgb: palette.Rgb) -> Run {
+  Run { text, style: palette.ink(palette.black, rgb, bold: true) }
+}

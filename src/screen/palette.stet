@@ -12,6 +12,8 @@ pub const faint: Rgb = (146, 138, 124)
 pub const good: Rgb = (150, 220, 120)
 pub const bad: Rgb = (255, 130, 100)
 pub const phosphorus: Rgb = (90, 225, 230)
+pub const root_tip: Rgb = (196, 164, 120)
+pub const vole: Rgb = (240, 170, 170)
 pub const fungi: [Rgb; partner_count] = [(255, 208, 70), (240, 95, 85), (185, 135, 255)]
 
 pub fn color(rgb: Rgb) -> Color { :rgb(rgb.0, rgb.1, rgb.2) }

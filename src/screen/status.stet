@@ -116,6 +116,10 @@ fn growth(app: App, plan: Plan?) -> List<Run> {
 
 // The one thing that the player most needs to hear.
 pub fn message(app: App) -> Run {
+  if app.page == :leaving {
+    return run("Leave this wood? The game isn't saved.", bad, bold: true)
+  }
+
   if app.world.is_over() { return run("The game is over.") }
   if not app.complaint.is_empty() { return run(app.complaint, bad) }
   recent = app.world.news.filter(news => news.week + news_weeks >= app.world.week)

@@ -52,12 +52,7 @@ pub fn draw(world: World, scale: Scale, cursor: Cell, planned: [Cell], tick: Siz
   }
 
   for vole in world.voles {
-    canvas.badge(
-      vole.cell,
-      if vole.heading > 0 { "~>" } else { "<~" },
-      palette.black,
-      (240, 170, 170),
-    )
+    canvas.badge(vole.cell, if vole.heading > 0 { "~>" } else { "<~" }, palette.black, palette.vole)
   }
 
   (x, y) = scale.corner(cursor)
@@ -192,7 +187,12 @@ fn draw_stall(edit canvas: Canvas, world: World, root: Cell) {
   if me.price_at(root) is some(price) {
     canvas.badge(root, "{price}", palette.black, palette.fungi[player])
   } else {
-    canvas.badge(root, if me.network.has(root) { "×" } else { "○" }, palette.black, (196, 164, 120))
+    canvas.badge(
+      root,
+      if me.network.has(root) { "×" } else { "○" },
+      palette.black,
+      palette.root_tip,
+    )
   }
 
   bids = partners.filter_map(who => if who == player {
