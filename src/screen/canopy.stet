@@ -102,7 +102,7 @@ fn draw_sun(edit picture: Picture, week: Size) {
 fn crown_radius(species: Species, depth: F64) -> F64 {
   match species {
     :pine => if depth < 0.8 { 0.46 * depth } else { 0.0 }
-    :birch => 0.3 * bulge(depth / 0.7)
+    :birch => (0.14 + 0.4 * depth) * bulge(depth / 0.72)
     :oak => 0.56 * bulge(depth / 0.68)
     :hazel => 0.62 * bulge(depth / 0.85)
   }
@@ -192,10 +192,18 @@ fn draw_weather(edit frame: Frame, picture: Picture, world: World, cell_width: S
 fn draw_label(edit frame: Frame, picture: Picture, tree: Tree, world: World, cell_width: Size) {
   x = tree.trunk() * cell_width
   row = max((picture.height - 2 - to_pixels(tree.height, picture.height)) / 2 - 1, 0)
-  if tree.favorite() is some(who) { frame.put(x, row, "♥", palette.ink(palette.fungi[who])) }
+  backing = mix(colors(world.season()).zenith, palette.black, 40)
+  if tree.favorite() is some(who) {
+    frame.put(x, row, "♥", palette.ink(palette.fungi[who], backing))
+  }
 
   paid = world.sales.filter(sale => sale.seller == player and tree.roots().has(sale.root))
   if not paid.is_empty() {
-    frame.put(x + 1, row, "+{paid.sum(sale => sale.price)}", palette.ink(palette.fungi[player]))
+    frame.put(
+      x + 1,
+      row,
+      "+{paid.sum(sale => sale.price)}",
+      palette.ink(palette.fungi[player], backing),
+    )
   }
 }
