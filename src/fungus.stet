@@ -12,6 +12,9 @@ pub const starting_sugar = 80
 pub const opening_price = 4
 pub const max_phosphorus = 40
 
+// The sugar that a heart finds in dead leaves each week.
+pub const forage = 1
+
 // A week's upkeep is one sugar for this many threads.
 pub const threads_per_sugar = 6
 
@@ -75,14 +78,18 @@ pub fn Fungus.mine(edit self, edit soil: Soil) -> List<Cell> {
   mined
 }
 
-// Threads that are cut off cost nothing, since no sugar can reach them.
-pub fn Fungus.upkeep(self) -> Size { @network.joined_cells().size / threads_per_sugar }
+// Threads that are cut off cost nothing, since no sugar can reach them. Nor does a network so small
+// that its upkeep would just cancel its foraging, which would hold a ruined fungus at zero forever.
+pub fn Fungus.upkeep(self) -> Size {
+  due = @network.joined_cells().size / threads_per_sugar
+  if due > forage { due } else { 0 }
+}
 
-// The heart forages one sugar from dead leaves, so a ruined fungus can always start again. If the
-// upkeep can't be paid in full, the farthest thread dies, and this returns false.
+// Forages, and pays upkeep. If that can't be paid in full, the farthest thread dies, and this
+// returns false.
 pub fn Fungus.feed(edit self) -> Bool {
-  @purse.sugar += 1
-  @ledger.foraged += 1
+  @purse.sugar += forage
+  @ledger.foraged += forage
 
   due = @upkeep()
   paid = min(due, @purse.sugar)

@@ -52,3 +52,10 @@ test "a mushroom needs autumn, a free joined thread at the surface, and more sug
   expect fungus.mushrooms == [7, 6] and fungus.score == 2 and fungus.purse.sugar == 10
   expect fungus.fruit(:autumn, at(9, 9)) fails :costs(50)
 }
+
+test "a ruined fungus of any size can save up to start again" {
+  var fungus = stretched(each(0..40))
+  fungus.purse.sugar = 0
+  for _ in 0..50 { _ = fungus.feed() }
+  expect fungus.purse.sugar >= 20
+}

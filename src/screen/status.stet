@@ -3,7 +3,7 @@ import extra/tui { Run }
 import /src/app { App }
 import /src/calendar
 import /src/exchange
-import /src/fungus { max_phosphorus }
+import /src/fungus { forage, max_phosphorus }
 import /src/soil { Plan }
 import /src/tree { Tree, partners }
 import /src/world { Event, names, player }
@@ -19,7 +19,7 @@ pub fn run(text: Str, rgb: Rgb = plain, bold: Bool = false) -> Run {
 pub fn header(app: App) -> List<Run> {
   (week, me) = (app.world.week, app.me())
   income = app.world.sales.sum(sale => if sale.seller == player { sale.price } else { 0 })
-  net = income + 1 - me.upkeep()
+  net = income + forage - me.upkeep()
   date = "{app.world.season().title} {calendar.week_of_season(week)}, year {calendar.year(week)}/{calendar.years}"
   var runs: List<Run> = [
     run(
