@@ -182,3 +182,7 @@ test "no keys or window size break the screen, or the player's ledger" (
     expect game.app.me().purse.sugar == 80 + game.app.me().ledger.balance()
   }
 }
+
+test "a seller with nothing in store is marked, so that its low price doesn't seem passed over" {
+  expect screen_after("\t\r1").contains("You 1 ran out")
+}

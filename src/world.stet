@@ -33,7 +33,7 @@ pub type Event =
   | starved(Text)
   | blown_down(Text)
   | died_back
-  | bitten(cut_off: Size)
+  | bitten
 
 pub data News { week: Size, event: Event }
 
@@ -206,7 +206,7 @@ fn World.bite(edit self, cell: Cell) -> Bool {
   for who in 0..partner_count {
     if not @fungi[who].network.sever(cell) { continue }
     has_bitten = true
-    if who == player { @report(:bitten(@fungi[who].network.cut_off_cells().size)) }
+    if who == player { @report(:bitten) }
   }
 
   has_bitten

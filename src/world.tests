@@ -77,7 +77,8 @@ test "a bite stops the trade beyond it, until it's mended" {
   var world = selling_to([2])
   root = root_sites(2)[0]
   link = world.fungi[player].network.route(root)?.next else panic("the root is joined")
-  expect world.bite(link) and world.has_reported(:bitten(1))
+  expect world.bite(link) and world.has_reported(:bitten)
+  expect world.fungi[player].network.cut_off_cells() == [root]
   world.pass_week()
   expect world.sales.is_empty()
   world.grow(player, root)

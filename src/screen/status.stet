@@ -42,14 +42,14 @@ pub fn header(app: App) -> List<Run> {
 }
 
 pub fn signed(number: Int) -> Text {
-  if number > 0 { "+{number}" } else { "{number}" }
+  if number >= 0 { "+{number}" } else { "{number}" }
 }
 
 // Two lines about what's under the cursor.
 pub fn inspection(app: App, plan: Plan?) -> [List<Run>; 2] {
   if app.world.root_owner(app.cursor) is some(plot) {
     tree = app.world.trees[plot]
-    return [tree_line(app, tree), bids_line(app, tree) + growth(app, plan)]
+    return [tree_line(app, tree), growth(app, plan) + bids_line(app, tree)]
   }
 
   deposit = app.world.soil.deposits[app.cursor]
@@ -95,7 +95,9 @@ fn bids_line(app: App, tree: Tree) -> List<Run> {
     if prices.is_empty() { continue }
     sold = app.world.sales.count(sale => sale.seller == who and tree.roots().has(sale.root))
     heart = if tree.favorite() == who { "♥" } else { "" }
-    runs.push(run("{heart}{names[who]} {prices.join("/")} sold {sold}  ", palette.fungi[who]))
+    has_run_out = sold == 0 and app.world.fungi[who].purse.phosphorus == 0
+    outcome = if has_run_out { "ran out" } else { "sold {sold}" }
+    runs.push(run("{heart}{names[who]} {prices.join("/")} {outcome}  ", palette.fungi[who]))
   }
 
   if runs.is_empty() { [run("No offers  ", faint)] } else { runs }
@@ -107,7 +109,7 @@ fn growth(app: App, plan: Plan?) -> List<Run> {
   verb = if app.me().network.has(app.cursor) { "mend" } else { "grow" }
   [
     run(
-      "Enter: {verb} for {route.cost}",
+      "Enter: {verb} for {route.cost}  ",
       if route.cost <= app.me().purse.sugar { good } else { bad },
       bold: true,
     ),
@@ -149,7 +151,7 @@ fn announcement(event: Event) -> Run {
     :starved(name) => run("{name} has died in the shade. A seedling takes its place.", bad)
     :blown_down(name) => run("A gale has felled {name}, and light floods the gap.")
     :died_back => run("You can't pay your upkeep, so your farthest threads are dying.", bad)
-    :bitten(_) => run("A vole bit through one of your threads.", bad)
+    :bitten => run("A vole bit through one of your threads.", bad)
   }
 }
 
