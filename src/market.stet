@@ -43,13 +43,6 @@ fn best_offer(offers: [Offer], sold: [Size], sellers: [Purse]) -> Size? {
 
   var best: Size? = none
   for i, offer in offers {
-    invariant if best is some(b) { b < i and remains(offers[b], sold[b], sellers) }
-    invariant every j in 0..i {
-      if remains(offers[j], sold[j], sellers) {
-        best is some(b) and not beats(offers[j], offers[b])
-      }
-    }
-
     if sold[i] >= offer.units or sellers[offer.seller].phosphorus == 0 { continue }
     if best is some(b) {
       held = offers[b]

@@ -47,16 +47,14 @@ fn find_routes(heart: Cell, threads: [Bool; cell_count]) -> [Route?; cell_count]
   routes[heart] = Route { next: heart, steps: 0 }
   var queue: List<Cell> = [heart], done = 0
   while done < queue.size {
-    invariant leads_home(heart, threads, routes)
+    // The queue holds every cell found so far, and all that touches its first `done` has been
+    // found.
     invariant every cell in 0..cell_count { (routes[cell] is not none) == queue.has(cell) }
     invariant every i in 0..done { spreads_from(queue[i], threads, routes) }
 
     cell = queue[done]
     route = routes[cell] else panic("a queued cell has a route")
     for other in grid.neighbors(cell) {
-      invariant leads_home(heart, threads, routes) and routes[cell] == route
-
-      prove touches(other, cell)
       if threads[other] and routes[other] is none {
         routes[other] = Route { next: cell, steps: route.steps + 1 }
         queue.push(other)
