@@ -1,5 +1,4 @@
 // A week's trading at one tree. This joins the market's rules to real roots and threads.
-import arrays
 import ./calendar { Season }
 import ./fungus { Fungus }
 import ./grid { Cell }
@@ -79,7 +78,7 @@ pub fn trade(edit tree: Tree, season: Season, edit fungi: Fungi) -> List<Sale> {
   }
 
   offers = offers_to(tree, fungi)
-  var purses = arrays.map(fungi, fungus => fungus.purse)
+  var purses = fungi.map(fungus => fungus.purse)
   sales = market.buy(edit tree.purse, tree.demand(season), offers, edit purses)
   for seller in 0..partner_count { fungi[seller].purse = purses[seller] }
   sales

@@ -6,15 +6,17 @@ const oak = Tree { number: 1, species: :oak, plot: 0, height: 5, purse: Purse { 
 const root = at(1, 1)
 const link = at(1, 2)
 
-// Each fungus reaches the root through `link`, and asks one of these prices.
+// It reaches the root through `link`, and asks this price.
+fn bidder(price: market.Price?) -> Fungus {
+  var fungus = Fungus.new(at(1, 3))
+  fungus.network.add([link, root])
+  fungus.asks[root] = price
+  fungus.purse.phosphorus = 10
+  fungus
+}
+
 fn bidders(prices: [market.Price?; partner_count]) -> Fungi {
-  arrays.map(prices, price => {
-    var bidder = Fungus.new(at(1, 3))
-    bidder.network.add([link, root])
-    bidder.asks[root] = price
-    bidder.purse.phosphorus = 10
-    bidder
-  })
+  [bidder(prices[0]), bidder(prices[1]), bidder(prices[2])]
 }
 
 fn sellers(take tree: Tree, take fungi: Fungi) -> List<Size> {

@@ -1,6 +1,5 @@
 // The whole wood, and what happens in it each week. It uses no ports, so a seed and the same moves
 // always give the same game.
-import arrays
 import random { Rng }
 import ./calendar { Season }
 import ./exchange { Fungi }
@@ -40,7 +39,7 @@ pub data News { week: Size, event: Event }
 pub data World {
   rng: Rng,
   soil: Soil,
-  trees: [Tree; plot_count],
+  trees: List<Tree>,  // one for each plot
   fungi: Fungi,
   week: Size = 0,
   trees_planted: Size = plot_count,
@@ -54,7 +53,7 @@ pub data World {
 pub fn World.new(seed: Int) -> World {
   var rng = random.new(seed), species = first_species
   rng.shuffle(edit species)
-  trees: [Tree; plot_count] = arrays.filled_by(plot => Tree {
+  trees = List.filled_by(plot_count, plot => Tree {
     number: plot + 1,
     species: species[plot],
     plot,
@@ -64,7 +63,8 @@ pub fn World.new(seed: Int) -> World {
 
   clear = trees.flat_map(tree => copy root_sites(tree.plot)[..]) + hearts
   soil = Soil.generate(edit rng, clear)
-  World { rng, soil, trees, fungi: arrays.map(hearts, heart => Fungus.new(heart)) }
+  fungi = [Fungus.new(hearts[0]), Fungus.new(hearts[1]), Fungus.new(hearts[2])]
+  World { rng, soil, trees, fungi }
 }
 
 pub fn World.season(self) -> Season { calendar.season(@week) }
