@@ -27,6 +27,14 @@ spec fn beats(a: Offer, b: Offer) -> Bool {
   a.price < b.price or (a.price == b.price and a.favor > b.favor)
 }
 
+// Whether the tree would take offer `a` before offer `b`. Of two equal offers, it takes the
+// earlier.
+spec fn goes_before(offers: [Offer], a: Int, b: Int) -> Bool {
+  0 <= a < offers.size
+    and 0 <= b < offers.size
+    and (beats(offers[a], offers[b]) or (a < b and not beats(offers[b], offers[a])))
+}
+
 // Returns the position of the offer that the tree would take next.
 fn best_offer(offers: [Offer], sold: [Size], sellers: [Purse]) -> Size? {
   require sold.size == offers.size, offers.all(offer => offer.seller < sellers.size)
@@ -37,7 +45,7 @@ fn best_offer(offers: [Offer], sold: [Size], sellers: [Purse]) -> Size? {
 
   claim every i in 0..offers.size {
     if remains(offers[i], sold[i], sellers) {
-      result is some(best) and not beats(offers[i], offers[best])
+      result is some(best) and not goes_before(offers, i, best)
     }
   }
 
@@ -58,7 +66,26 @@ fn best_offer(offers: [Offer], sold: [Size], sellers: [Purse]) -> Size? {
 }
 
 // The units that one offer has sold.
-spec fn units_from(sales: [Sale], offer: Int) -> Int { sales.count(sale => sale.offer == offer) }
+pub spec fn units_from(sales: [Sale], offer: Int) -> Int {
+  sales.count(sale => sale.offer == offer)
+}
+
+// The units that one seller has sold, and the sugar that it got for them.
+pub spec fn sold_by(sales: [Sale], seller: Int) -> Int {
+  sales.count(sale => sale.seller == seller)
+}
+
+pub spec fn paid_to(sales: [Sale], seller: Int) -> Int {
+  sales.sum(sale => if sale.seller == seller { sale.price } else { 0 })
+}
+
+// Whether an offer has more to sell after `sales`. `sellers` are the purses from before them.
+spec fn is_open(offers: [Offer], i: Int, sales: [Sale], sellers: [Purse]) -> Bool {
+  0 <= i < offers.size
+    and units_from(sales, i) < offers[i].units
+    and offers[i].seller < sellers.size
+    and sold_by(sales, offers[i].seller) < sellers[offers[i].seller].phosphorus
+}
 
 // Buys a unit at a time, and returns the sales in the order that they were made.
 pub fn buy(
@@ -91,6 +118,13 @@ pub fn buy(
     }
   }
 
+  // And so at the moment of each sale, when a seller that later runs out still has stock.
+  claim every n, sale in result {
+    every i in 0..offers.size {
+      if is_open(offers, i, result[..n], old sellers) { not goes_before(offers, i, sale.offer) }
+    }
+  }
+
   // The tree stops only when it's full, or can't or won't pay for anything that remains.
   claim every i in 0..offers.size {
     if result.size < demand.units and remains(offers[i], units_from(result, i), sellers) {
@@ -102,11 +136,8 @@ pub fn buy(
   claim buyer.sugar == old buyer.sugar - result.sum(sale => sale.price)
   claim buyer.phosphorus == old buyer.phosphorus + result.size
   claim every s in 0..sellers.size {
-    sellers[s].sugar
-        == (old sellers)[s].sugar
-          + result.sum(sale => if sale.seller == s { sale.price } else { 0 })
-      and sellers[s].phosphorus
-        == (old sellers)[s].phosphorus - result.count(sale => sale.seller == s)
+    sellers[s].sugar == (old sellers)[s].sugar + paid_to(result, s)
+      and sellers[s].phosphorus == (old sellers)[s].phosphorus - sold_by(result, s)
   }
 
   // So trading neither makes nor loses anything.

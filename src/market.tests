@@ -39,3 +39,7 @@ test "sugar and phosphorus change hands" {
   expect buyer == Purse { sugar: 9, phosphorus: 4 }
   expect sellers == [Purse { sugar: 5, phosphorus: 49 }, Purse { sugar: 6, phosphorus: 47 }]
 }
+
+test "a seller's last unit goes at its cheaper root" {
+  expect sales(99, 9, [offer(0, 5), offer(0, 2)], [Purse { phosphorus: 1 }]) == [0, 1]
+}
