@@ -2,7 +2,7 @@
 // favor.
 import ./calendar { Season }
 import ./grid { Cell, Column }
-import ./market { Demand, Price, Purse, Sale }
+import ./market { Demand, Price, Purse, Sale, paid_to, sold_by }
 
 // The fungi that a tree may trade with are numbered.
 pub const partner_count = 3
@@ -130,13 +130,40 @@ pub fn Tree.favorite(self) -> Partner? {
 }
 
 pub fn Tree.flow_from(self, partner: Partner) -> Size {
+  claim result == if @favorite() == partner { 3 } else { 2 }
+
   if @favorite() == partner { favored_root_flow } else { root_flow }
 }
 
-// Old favors fade by an eighth each week. Each unit earns more favor the less it cost.
+// A partner's favor after a week's sales. Its old favor fades by an eighth, and each unit earns
+// from 90 at a price of 1, down to 10 at a price of 9.
+pub spec fn next_favor(favor: Int, sales: [Sale], partner: Int) -> Int {
+  favor * 7 / 8 + 100 * sold_by(sales, partner) - 10 * paid_to(sales, partner)
+}
+
 pub fn Tree.remember(edit self, sales: [Sale]) {
+  claim every partner: Partner {
+    @favor[partner] == next_favor((old @favor)[partner], sales, partner)
+  }
+
+  claim self == Tree { ..old self, favor: @favor }
+
   for edit favor in @favor { favor = favor * 7 / 8 }
   for sale in sales { @favor[sale.seller] += 10 * (10 - sale.price) }
+}
+
+// **A better bargain never loses favor.** Of two partners that stood level, one that gave the tree
+// as many units for less sugar comes out ahead.
+pub proof fn a_better_bargain_wins(favor: Size, sales: [Sale], cheap: Partner, dear: Partner) {
+  require sold_by(sales, cheap) >= sold_by(sales, dear),
+    paid_to(sales, cheap) < paid_to(sales, dear)
+  claim next_favor(favor, sales, cheap) > next_favor(favor, sales, dear)
+}
+
+// A partner that sells nothing loses favor every week, until it has none.
+pub proof fn an_idle_partner_fades(favor: Size, sales: [Sale], partner: Partner) {
+  require favor > 0, every sale in sales { sale.seller != partner }
+  claim next_favor(favor, sales, partner) < favor
 }
 
 pub fn Tree.grow(edit self, units: Size) {

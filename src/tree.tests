@@ -43,6 +43,23 @@ test "favor goes to the better bargain, and then to whoever has paid lately" {
   expect tree.favorite() is none
 }
 
+test "price counts for as much as quantity: one unit at 2 earns more than three at 8" {
+  var tree = oak(0, 5)
+  tree.remember(sold(0, 2, 1) + sold(1, 8, 3) + sold(2, 6, 2))
+  expect tree.favor == [80, 60, 80] and tree.favorite() is none
+  tree.remember([])
+  expect tree.favor == [70, 52, 70]
+}
+
+test "a favorite of long standing is displaced in the sixth week of being outsold" {
+  var tree = oak(0, 5)
+  for _ in 0..100 { tree.remember(sold(0, 4, 2)) }
+  for _ in 0..5 { tree.remember(sold(1, 4, 2)) }
+  expect tree.favorite() == 0
+  tree.remember(sold(1, 4, 2))
+  expect tree.favorite() == 1
+}
+
 test "hunger builds in deep shade, and eases in the light" {
   var tree = oak(0, 5)
   for _ in 0..5 { tree.bask(29, :summer) }
