@@ -2,7 +2,7 @@
 import ./calendar { Season }
 import ./fungus { Fungus }
 import ./grid { Cell }
-import ./market { Offer, Sale }
+import ./market { Offer, Sale, paid_to, sold_by, units_from }
 import ./tree { Partner, Tree, partner_count }
 
 pub type Fungi = [Fungus; partner_count]
@@ -27,6 +27,14 @@ pub fn offers_to(tree: Tree, fungi: Fungi) -> List<Offer> {
     }
   }
 
+  // The offers are in the order of their sellers, and none is made twice.
+  claim every i in 0..result.size {
+    every j in 0..i {
+      result[j].seller < result[i].seller
+        or (result[j].seller == result[i].seller and result[j].root != result[i].root)
+    }
+  }
+
   var offers = List<Offer>()
   for seller, fungus in fungi {
     for root in tree.roots() {
@@ -44,6 +52,26 @@ pub fn offers_to(tree: Tree, fungi: Fungi) -> List<Offer> {
   offers
 }
 
+// The units that one fungus has sold at one root.
+spec fn sold_at(sales: [Sale], seller: Int, root: Int) -> Int {
+  sales.count(sale => sale.seller == seller and sale.root == root)
+}
+
+// Whether a fungus could pass one more unit through a root, after `sales`. The tree and the fungi
+// are as they were before those.
+spec fn can_supply(tree: Tree, fungi: Fungi, seller: Partner, root: Cell, sales: [Sale]) -> Bool {
+  fungi[seller].network.is_joined(root)
+    and sold_at(sales, seller, root) < tree.flow_from(seller)
+    and sold_by(sales, seller) < fungi[seller].purse.phosphorus
+}
+
+// Whether a tree would rather have bought at this price from this seller, than made `sale`.
+spec fn prefers(tree: Tree, seller: Partner, price: Int, sale: Sale) -> Bool {
+  if price != sale.price or sale.seller >= partner_count { return price < sale.price }
+  (favor, rival_favor) = (tree.favor[seller], tree.favor[sale.seller])
+  favor > rival_favor or (favor == rival_favor and seller < sale.seller)
+}
+
 // Moves the sugar and the phosphorus, and nothing else.
 pub fn trade(edit tree: Tree, season: Season, edit fungi: Fungi) -> List<Sale> {
   // **Nothing crosses a severed thread.** Every sale is at a joined root, for the price asked
@@ -53,6 +81,41 @@ pub fn trade(edit tree: Tree, season: Season, edit fungi: Fungi) -> List<Sale> {
       and (old tree).roots().has(sale.root)
       and (old fungi)[sale.seller].network.is_joined(sale.root)
       and (old fungi)[sale.seller].asks[sale.root] == sale.price
+  }
+
+  // The tree takes no more than it wants in this season, and pays no more than its limit.
+  claim result.size <= (old tree).demand(season).units
+  claim every sale in result { sale.price <= (old tree).species.limit }
+
+  // No root passes more than its flow.
+  claim every seller: Partner {
+    every root in (old tree).roots() {
+      sold_at(result, seller, root) <= (old tree).flow_from(seller)
+    }
+  }
+
+  // **Cheapest first.** At the moment of each sale, nothing better was on offer at any root.
+  claim every n, sale in result {
+    every seller: Partner {
+      every root in (old tree).roots() {
+        if (old fungi)[seller].asks[root] is some(price)
+            and can_supply(old tree, old fungi, seller, root, result[..n]) {
+          not prefers(old tree, seller, price, sale)
+        }
+      }
+    }
+  }
+
+  // The tree stops only when it's full, or can't or won't pay for anything that's left.
+  claim if result.size < (old tree).demand(season).units {
+    every seller: Partner {
+      every root in (old tree).roots() {
+        if (old fungi)[seller].asks[root] is some(price)
+            and can_supply(old tree, old fungi, seller, root, result) {
+          price > min(tree.species.limit, tree.purse.sugar)
+        }
+      }
+    }
   }
 
   // Nobody is passed over. A fungus that has stock left, and sold nothing at a root, wasn't
@@ -70,16 +133,25 @@ pub fn trade(edit tree: Tree, season: Season, edit fungi: Fungi) -> List<Sale> {
   claim tree.purse.sugar == old tree.purse.sugar - result.sum(sale => sale.price)
   claim tree.purse.phosphorus == old tree.purse.phosphorus + result.size
   claim every seller: Partner {
-    fungi[seller].purse.sugar
-        == (old fungi)[seller].purse.sugar
-          + result.sum(sale => if sale.seller == seller { sale.price } else { 0 })
+    fungi[seller].purse.sugar == (old fungi)[seller].purse.sugar + paid_to(result, seller)
       and fungi[seller].purse.phosphorus
-        == (old fungi)[seller].purse.phosphorus - result.count(sale => sale.seller == seller)
+        == (old fungi)[seller].purse.phosphorus - sold_by(result, seller)
+  }
+
+  claim tree == Tree { ..old tree, purse: tree.purse }
+  claim every seller: Partner {
+    identical(fungi[seller], Fungus { ..(old fungi)[seller], purse: fungi[seller].purse })
   }
 
   offers = offers_to(tree, fungi)
   var purses = fungi.map(fungus => fungus.purse)
   sales = market.buy(edit tree.purse, tree.demand(season), offers, edit purses)
+  prove every i, offer in offers {
+    every n in 0..=sales.size {
+      units_from(sales[..n], i) == sold_at(sales[..n], offer.seller, offer.root)
+    }
+  }
+
   for seller in 0..partner_count { fungi[seller].purse = purses[seller] }
   sales
 }

@@ -1,5 +1,6 @@
 import ./grid { at }
 import ./market { Purse }
+import ./tree { Species }
 
 // It has one root, and wants four units a week.
 const oak = Tree { number: 1, species: :oak, plot: 0, height: 5, purse: Purse { sugar: 40 } }
@@ -36,4 +37,27 @@ test "a fungus that's cut off from the root, or has closed it, sells nothing" {
   var fungi = bidders([1, none, 8])
   _ = fungi[0].network.sever(link)
   expect sellers(oak, fungi) == [2, 2]
+}
+
+// Returns the units that a rich tree buys, when all three fungi ask this price.
+fn units_bought(species: Species, season: Season, price: market.Price) -> Size {
+  var tree = Tree { ..oak, species }, fungi = bidders([price, price, price])
+  trade(edit tree, season, edit fungi).size
+}
+
+test units_bought {
+  :birch, :summer, 5 => 4
+  :birch, :summer, 6 => 0
+  :hazel, :spring, 6 => 4
+  :hazel, :spring, 7 => 0
+  :pine, :autumn, 6  => 4
+  :pine, :autumn, 7  => 0
+  :oak, :summer, 8   => 4
+  :oak, :summer, 9   => 0
+  :pine, :winter, 1  => 2
+  :oak, :winter, 1   => 0
+}
+
+test "partners that share the most favor pass two units each, and sell in their usual order" {
+  expect sellers(Tree { ..oak, favor: [0, 50, 50] }, bidders([4, 4, 4])) == [1, 1, 2, 2]
 }

@@ -59,6 +59,11 @@ pub fn Tree.name(self) -> Text { "{@species.title} {@number}" }
 pub fn Tree.trunk(self) -> Column { trunks[@plot] }
 
 pub fn Tree.roots(self) -> List<Cell> {
+  claim result.size == if @height < 6 { 1 } else if @height < 14 { 2 } else { 3 }
+  claim every i in 0..result.size {
+    every j in 0..i { result[j] != result[i] }
+  }
+
   sites = root_sites(@plot)
   copy sites[..root_heights.count(height => @height >= height)]
 }
@@ -103,6 +108,15 @@ pub fn Tree.bask(edit self, light: Percent, season: Season) {
 }
 
 pub fn Tree.demand(self, season: Season) -> Demand {
+  claim result.limit == match @species {
+    :birch => 5
+    :hazel | :pine => 6
+    :oak => 8
+  }
+
+  // Only pines trade in winter, and every tree trades in the other seasons.
+  claim (result.units > 0) == (season != :winter or @species == :pine)
+
   appetite = 3 + @height / 5
   units = if not @is_in_leaf(season) {
     0
