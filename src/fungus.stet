@@ -34,7 +34,14 @@ pub data Fungus {
 
 pub type Refusal = stone | already_joined | costs(Size) | not_autumn | no_surface
 
-pub fn Fungus.new(heart: Cell) -> Fungus { Fungus { network: Network.new(heart) } }
+pub fn Fungus.new(heart: Cell) -> Fungus {
+  claim result.unexplained() == 0
+
+  Fungus { network: Network.new(heart) }
+}
+
+// The sugar that its ledger doesn't explain. Nothing ever changes this from 0.
+pub spec fn Fungus.unexplained(self) -> Int { @purse.sugar - starting_sugar - @ledger.net() }
 
 // The price at which it's selling at a root. It's none if no thread joins that root to its heart.
 pub fn Fungus.price_at(self, root: Cell) -> Price? {
@@ -45,6 +52,7 @@ pub fn Fungus.price_at(self, root: Cell) -> Price? {
 pub fn Fungus.grow(edit self, plan: Plan, customer: read Tree?) {
   claim fails == (plan.cells.is_empty() or plan.cost > old @purse.sugar)
   claim if fails { identical(self, old self) } else { @purse.sugar == old @purse.sugar - plan.cost }
+  claim @unexplained() == (old self).unexplained() and @purse.phosphorus == old @purse.phosphorus
 
   if plan.cells.is_empty() { fail Refusal.already_joined }
   if plan.cost > @purse.sugar { fail Refusal.costs(plan.cost) }
@@ -88,6 +96,8 @@ pub fn Fungus.upkeep(self) -> Size {
 // Forages, and pays upkeep. If that can't be paid in full, the farthest thread dies, and this
 // returns false.
 pub fn Fungus.feed(edit self) -> Bool {
+  claim @unexplained() == (old self).unexplained() and @purse.phosphorus == old @purse.phosphorus
+
   @purse.sugar += forage
   @ledger.foraged += forage
 
@@ -128,6 +138,8 @@ pub fn Fungus.fruit(edit self, season: Season, near: Cell) {
       and @mushrooms.last() is some(column)
       and @network.is_joined(grid.at(column, 0))
   }
+
+  claim @unexplained() == (old self).unexplained() and @purse.phosphorus == old @purse.phosphorus
 
   if season != :autumn { fail Refusal.not_autumn }
   sites = @fruiting_sites()

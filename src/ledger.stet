@@ -21,14 +21,36 @@ pub fn Ledger.account(edit self, tree: Tree) -> edit Account {
   @accounts.get_or_insert(tree.number, Account { name: tree.name() })
 }
 
+// What the tree with this number has bought, and what it has paid.
+pub spec fn Ledger.units_to(self, number: Size) -> Int { @accounts.get(number)?.units else 0 }
+pub spec fn Ledger.earned_from(self, number: Size) -> Int { @accounts.get(number)?.earned else 0 }
+
 pub fn Ledger.record_sale(edit self, tree: Tree, price: Price) {
+  // The sale goes to this tree's account, and to no other.
+  claim every number: Size {
+    @units_to(number) == (old self).units_to(number) + (if number == tree.number { 1 } else { 0 })
+      and @earned_from(number)
+        == (old self).earned_from(number) + (if number == tree.number { price } else { 0 })
+  }
+
+  claim @net() == (old self).net() + price
+
   edit account = @account(tree)
   account.units += 1
   account.earned += price
 }
 
 // All that has come in, less all that has gone out.
+pub spec fn Ledger.net(self) -> Int {
+  @accounts.values().sum(account => account.earned - account.reaching)
+    + @foraged
+    - @overhead
+    - @fruiting
+}
+
 pub fn Ledger.balance(self) -> Int {
+  claim result == @net()
+
   trade = @accounts.values().sum(account => account.earned - account.reaching)
   trade + @foraged - @overhead - @fruiting
 }
@@ -41,9 +63,18 @@ pub fn Line.profit(self) -> Int { @account.earned - @account.reaching - @overhea
 // Returns a line for each partnership, the most profitable first. Overhead is shared by the units
 // sold. Rounding the running total, and not each share, keeps the sum exact.
 pub fn Ledger.lines(self) -> List<Line> {
+  claim result.size == @accounts.size
+  claim every line in result { @accounts.get(line.number) == line.account }
+  claim if @accounts.values().sum(account => account.units) > 0 {
+    result.sum(line => line.overhead) == @overhead
+  }
+
   all_units = @accounts.values().sum(account => account.units)
   var lines = List<Line>(), units = 0, shared = 0
   for number, account in @accounts {
+    invariant lines.sum(line => line.overhead) == shared
+    invariant all_units == 0 or shared == @overhead * units / all_units
+
     units += account.units
     due = if all_units == 0 { 0 } else { @overhead * units / all_units }
     lines.push(Line { number, account, overhead: due - shared })

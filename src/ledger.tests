@@ -9,6 +9,15 @@ test "a partnership pays only if it covers its threads and its share of the over
   expect ledger.balance() == -4
 }
 
+test "overhead is shared by the units sold, and not by what they earned" {
+  var ledger = Ledger { overhead: 40 }
+  for _ in 0..3 { ledger.record_sale(birch(1), 1) }
+  ledger.record_sale(birch(2), 9)
+  ledger.account(birch(2)).shade = 500
+  expect ledger.lines().map(line => (line.number, line.overhead, line.profit()))
+    == [(2, 10, -1), (1, 30, -27)]
+}
+
 test "a root that never bought anything shows as a loss" {
   var ledger = Ledger { overhead: 8 }
   ledger.account(birch(1)).reaching += 20
