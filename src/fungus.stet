@@ -54,6 +54,12 @@ pub fn Fungus.grow(edit self, plan: Plan, customer: read Tree?) {
   claim if fails { identical(self, old self) } else { @purse.sugar == old @purse.sugar - plan.cost }
   claim @unexplained() == (old self).unexplained() and @purse.phosphorus == old @purse.phosphorus
 
+  claim if succeeds {
+    every cell: Cell {
+      @network.has(cell) == ((old @network).has(cell) or plan.cells.has(cell))
+    }
+  }
+
   if plan.cells.is_empty() { fail Refusal.already_joined }
   if plan.cost > @purse.sugar { fail Refusal.costs(plan.cost) }
   @purse.sugar -= plan.cost
@@ -74,8 +80,32 @@ pub fn Fungus.mine(edit self, edit soil: Soil) -> List<Cell> {
 
   claim @purse.phosphorus + soil.deposits.sum() == old @purse.phosphorus + (old soil).deposits.sum()
 
+  // Every joined thread mines one unit if there is one, unless the store is full.
+  claim every cell: Cell {
+    soil.deposits[cell] == (old soil).deposits[cell] - if result.has(cell) { 1 } else { 0 }
+  }
+
+  claim every cell: Cell {
+    if @network.is_joined(cell) and (old soil).deposits[cell] > 0 {
+      result.has(cell) or @purse.phosphorus >= 40
+    }
+  }
+
+  claim @purse.phosphorus == old @purse.phosphorus + result.size
+  claim result.is_empty() or @purse.phosphorus <= 40
+
+  joined = @network.joined_cells()
   var mined = List<Cell>()
-  for cell in @network.joined_cells() {
+  for i, cell in joined {
+    invariant every other in mined { joined[..i].has(other) }
+    invariant every other: Cell {
+      soil.deposits[other] == (old soil).deposits[other] - if mined.has(other) { 1 } else { 0 }
+    }
+
+    invariant every other in joined[..i] {
+      mined.has(other) or soil.deposits[other] == 0 or @purse.phosphorus >= 40
+    }
+
     if @purse.phosphorus < max_phosphorus and soil.deposits[cell] > 0 {
       soil.deposits[cell] -= 1
       @purse.phosphorus += 1
@@ -89,6 +119,9 @@ pub fn Fungus.mine(edit self, edit soil: Soil) -> List<Cell> {
 // Threads that are cut off cost nothing, since no sugar can reach them. Nor does a network so small
 // that its upkeep would just cancel its foraging, which would hold a ruined fungus at zero forever.
 pub fn Fungus.upkeep(self) -> Size {
+  spec joined = grid.all.count(cell => @network.is_joined(cell))
+  claim result == if joined < 12 { 0 } else { joined / 6 }
+
   due = @network.joined_cells().size / threads_per_sugar
   if due > forage { due } else { 0 }
 }
@@ -96,6 +129,9 @@ pub fn Fungus.upkeep(self) -> Size {
 // Forages, and pays upkeep. If that can't be paid in full, the farthest thread dies, and this
 // returns false.
 pub fn Fungus.feed(edit self) -> Bool {
+  claim result == (old @purse.sugar + 1 >= (old self).upkeep())
+  claim @purse.sugar == max(old @purse.sugar + 1 - (old self).upkeep(), 0)
+  claim if result { @network == old @network }
   claim @unexplained() == (old self).unexplained() and @purse.phosphorus == old @purse.phosphorus
 
   @purse.sugar += forage
@@ -114,6 +150,11 @@ pub fn Fungus.feed(edit self) -> Bool {
 }
 
 pub fn Fungus.wither(edit self, edit rng: Rng) {
+  // Only threads that are cut off wither.
+  claim every cell: Cell {
+    (old @network).is_cut_off(cell) or @network.has(cell) == (old @network).has(cell)
+  }
+
   for cell in @network.cut_off_cells() {
     if rng.chance(withering_chance) { _ = @network.sever(cell) }
   }
@@ -124,7 +165,12 @@ pub fn Fungus.mushroom_cost(self) -> Size { 30 + 10 * @mushrooms.size }
 
 // The joined threads just below the surface that have no mushroom yet.
 pub fn Fungus.fruiting_sites(self) -> List<Cell> {
-  claim every cell in result { @network.is_joined(cell) }
+  claim every cell: Cell {
+    result.has(cell)
+      == (@network.is_joined(cell)
+        and grid.row(cell) == 0
+        and not @mushrooms.has(grid.column(cell)))
+  }
 
   @network.joined_cells()
     .filter(cell => grid.row(cell) == 0 and not @mushrooms.has(grid.column(cell)))
@@ -132,10 +178,16 @@ pub fn Fungus.fruiting_sites(self) -> List<Cell> {
 
 // Raises a mushroom, as close to `near` as it can.
 pub fn Fungus.fruit(edit self, season: Season, near: Cell) {
+  claim succeeds
+    == (season == :autumn
+      and not (old self).fruiting_sites().is_empty()
+      and old @purse.sugar >= 30 + 10 * (old @mushrooms).size)
   claim if fails { identical(self, old self) }
   claim if succeeds {
     @purse.sugar == old @purse.sugar - (old self).mushroom_cost()
+      and @score == old @score + 1
       and @mushrooms.last() is some(column)
+      and not (old @mushrooms).has(column)
       and @network.is_joined(grid.at(column, 0))
   }
 

@@ -35,6 +35,23 @@ test "a fungus that can't pay its upkeep dies back from its tip" {
   expect fungus.network == stretched(16).network
 }
 
+test "the farthest thread is the one with the longest way home" {
+  var fungus = stretched(7)
+  fungus.network.add([at(7, 6)] + List.filled_by(8, i => at(i, 7)))
+  fungus.purse.sugar = 0
+  expect not fungus.feed()
+  expect not fungus.network.has(at(0, 7)) and fungus.network.joined_cells().size == 16
+}
+
+test "upkeep is paid for joined threads, and not for those that are cut off" {
+  var fungus = stretched(39)
+  expect fungus.upkeep() == 6
+  _ = fungus.network.sever(at(12, 5))
+  expect fungus.upkeep() == 2
+  _ = fungus.network.sever(at(11, 5))
+  expect fungus.upkeep() == 0
+}
+
 test "threads that are cut off wither, and joined ones don't" {
   var fungus = stretched(9), rng = random.new(1)
   _ = fungus.network.sever(at(4, 5))

@@ -79,9 +79,29 @@ pub fn Network.is_cut_off(self, cell: Cell) -> Bool { @has(cell) and not @is_joi
 pub fn Network.route(self, cell: Cell) -> Route? { @routes[cell] }
 
 pub fn Network.joined_cells(self) -> List<Cell> {
-  claim every cell in result { @is_joined(cell) }
+  claim every cell: Cell { result.has(cell) == @is_joined(cell) }
+  claim every i in 0..result.size {
+    every j in 0..i { result[j] < result[i] }
+  }
 
+  claim result.size == grid.all.count(cell => @is_joined(cell))
+
+  prove every i in 0..cell_count { grid.all[i] == i }
+  proof filter_keeps_order(grid.all, cell => @is_joined(cell))
   grid.all.filter(cell => @is_joined(cell))
+}
+
+proof fn filter_keeps_order(cells: [Cell], keep: fn(Cell) -> Bool) {
+  require every i in 0..cells.size {
+    every j in 0..i { cells[j] < cells[i] }
+  }
+
+  spec kept = cells.filter(keep)
+  claim every i in 0..kept.size {
+    every j in 0..i { kept[j] < kept[i] }
+  }
+
+  if cells.size > 0 { filter_keeps_order(cells[..cells.size - 1], keep) }
 }
 
 pub fn Network.cut_off_cells(self) -> List<Cell> { grid.all.filter(cell => @is_cut_off(cell)) }
