@@ -155,3 +155,9 @@ pub fn trade(edit tree: Tree, season: Season, edit fungi: Fungi) -> List<Sale> {
   for seller in 0..partner_count { fungi[seller].purse = purses[seller] }
   sales
 }
+
+// The sales that `trade` would make. Claims name them by this, since they can't call `trade`.
+pub fn sales_to(tree: Tree, season: Season, fungi: Fungi) -> List<Sale> {
+  var buyer = copy tree, sellers = copy fungi
+  trade(edit buyer, season, edit sellers)
+}

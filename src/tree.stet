@@ -102,6 +102,14 @@ pub fn Tree.is_starving(self, light: Percent) -> Bool { light < @species.least_l
 
 // A tree saves only so much sugar, and makes no more than it has room for.
 pub fn Tree.bask(edit self, light: Percent, season: Season) {
+  claim @purse.sugar
+    == min(old @purse.sugar + (old self).sugar_made(light, season), 30 + 3 * @height)
+  claim self == Tree {
+    ..old self,
+    purse: Purse { ..old @purse, sugar: @purse.sugar },
+    hungry_weeks: @hungry_weeks,
+  }
+
   @purse.sugar = min(@purse.sugar + @sugar_made(light, season), 30 + 3 * @height)
   if not @is_in_leaf(season) { return }
   if @is_starving(light) { @hungry_weeks += 1 } else if @hungry_weeks > 0 { @hungry_weeks -= 1 }
@@ -181,6 +189,8 @@ pub proof fn an_idle_partner_fades(favor: Size, sales: [Sale], partner: Partner)
 }
 
 pub fn Tree.grow(edit self, units: Size) {
+  claim self == Tree { ..old self, height: @height, growth: @growth }
+
   @growth += units
   if @growth >= @species.units_per_meter {
     @growth -= @species.units_per_meter

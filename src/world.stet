@@ -5,10 +5,11 @@ import ./calendar { Season }
 import ./exchange { Fungi }
 import ./fungus { Fungus, Refusal }
 import ./grid { Cell }
-import ./market { Price, Purse, Sale }
+import ./ledger { Ledger }
+import ./market { Price, Purse, Sale, paid_to, sold_by }
 import ./soil { Soil }
 import ./tree {
-  Partner, Plot, Species, Tree, partner_count, plot_count, root_sites, weeks_to_starve,
+  Partner, Plot, Species, Tree, next_favor, partner_count, plot_count, root_sites, weeks_to_starve,
 }
 import ./vole { Vole }
 
@@ -126,12 +127,64 @@ fn World.bask(edit self, plot: Plot) {
   if was_fed and @trees[plot].hungry_weeks > 0 { @report(:starving(@trees[plot].name())) }
 }
 
+// Whether `ledger` is `before` with a fungus's sales in one tree's account, and nothing in
+// another's.
+spec fn has_recorded(ledger: Ledger, before: Ledger, buyer: Tree, who: Int, sales: [Sale]) -> Bool {
+  ledger.net() == before.net() + paid_to(sales, who) and every number: Size {
+    (units, sugar) = if number == buyer.number {
+      (sold_by(sales, who), paid_to(sales, who))
+    } else {
+      (0, 0)
+    }
+
+    ledger.units_to(number) == before.units_to(number) + units
+      and ledger.earned_from(number) == before.earned_from(number) + sugar
+  }
+}
+
 fn World.hold_market(edit self, plot: Plot) {
+  spec buyer = old @trees[plot]
+  spec made = exchange.sales_to(buyer, (old self).season(), old @fungi)
+  claim @sales == old @sales + made
+
+  // **Fair trade.** The purses change by these sales, and by nothing else.
+  claim @trees[plot].purse.sugar == buyer.purse.sugar - made.sum(sale => sale.price)
+  claim @trees[plot].purse.phosphorus == buyer.purse.phosphorus + made.size
+  claim every who: Partner {
+    @fungi[who].purse.sugar == (old @fungi)[who].purse.sugar + paid_to(made, who)
+      and @fungi[who].purse.phosphorus == (old @fungi)[who].purse.phosphorus - sold_by(made, who)
+  }
+
+  claim @trees.size == (old @trees).size
+  claim every other in 0..@trees.size { other == plot or @trees[other] == (old @trees)[other] }
+
+  // Each sale goes in its seller's account with this very tree.
+  claim every who: Partner {
+    has_recorded(@fungi[who].ledger, (old @fungi)[who].ledger, buyer, who, made)
+  }
+
+  // Favor follows these sales, and stands still while the tree sleeps.
+  claim every who: Partner {
+    @trees[plot].favor[who]
+      == if @season() == :winter and buyer.species != :pine {
+        buyer.favor[who]
+      } else {
+        next_favor(buyer.favor[who], made, who)
+      }
+  }
+
   season = @season()
   edit tree = @trees[plot]
   was_favored = tree.favorite() == player
   sales = exchange.trade(edit tree, season, edit @fungi)
-  for sale in sales { @fungi[sale.seller].ledger.record_sale(tree, sale.price) }
+  for n, sale in sales {
+    invariant every who: Partner {
+      has_recorded(@fungi[who].ledger, (old @fungi)[who].ledger, buyer, who, sales[..n])
+    }
+
+    @fungi[sale.seller].ledger.record_sale(tree, sale.price)
+  }
+
   tree.grow(sales.size)
 
   // A tree that's asleep forgets nothing.

@@ -48,6 +48,30 @@ test "a tree that starves in the shade gives way to a seedling" {
   expect world.trees[4].height == 1 and world.trees[4].number > plot_count
 }
 
+test "a seedling has an account of its own, and the old tree's price" {
+  var world = selling_to([3])
+  first = copy world.trees[3]
+  world.ask(player, root_sites(3)[0], 2)
+  world.pass_week()
+  world.plant(3)
+  world.trees[3].purse.sugar = 20
+  world.pass_week()
+
+  accounts = world.fungi[player].ledger.accounts.entry_list()
+  expect accounts.map(entry => (entry.key, entry.value.units, entry.value.earned))
+    == [(4, 2, 4), (8, 2, 4)]
+  expect accounts.map(entry => entry.value.name) == [first.name(), world.trees[3].name()]
+}
+
+test "a sleeping tree forgets nothing, and a pine goes on forgetting" {
+  var world = World.new(1)
+  world.trees[0] = Tree { number: 1, species: :oak, plot: 0, favor: [80, 0, 0] }
+  world.trees[1] = Tree { number: 2, species: :pine, plot: 1, favor: [80, 0, 0] }
+  world.week = 36
+  world.pass_week()
+  expect world.trees[0].favor == [80, 0, 0] and world.trees[1].favor == [70, 0, 0]
+}
+
 test "a gale fells a full-grown tree, and its phosphorus goes back to the soil" {
   var world = World.new(1)
   world.trees[0] = Tree {
