@@ -138,6 +138,9 @@ pub fn trade(edit tree: Tree, season: Season, edit fungi: Fungi) -> List<Sale> {
         == (old fungi)[seller].purse.phosphorus - sold_by(result, seller)
   }
 
+  claim tree.purse.phosphorus + fungi.sum(one => one.purse.phosphorus)
+    == old tree.purse.phosphorus + (old fungi).sum(one => one.purse.phosphorus)
+
   claim tree == Tree { ..old tree, purse: tree.purse }
   claim every seller: Partner {
     identical(fungi[seller], Fungus { ..(old fungi)[seller], purse: fungi[seller].purse })

@@ -6,7 +6,7 @@ import ./grid { Cell }
 import ./market { Price }
 import ./soil { Survey }
 import ./tree { Partner, Tree, root_flow }
-import ./world { World }
+import ./world { World, is_conserved }
 
 // A rival doesn't like to ask less than `floor`, and considers a new thread once in `patience`
 // weeks.
@@ -26,12 +26,16 @@ const hard_times = 20
 
 // Lets both rivals move, and then passes the week.
 pub fn play_week(edit world: World) {
+  claim is_conserved(world, old world)
+
   play(edit world, 1, undercutter)
   play(edit world, 2, haggler)
   world.pass_week()
 }
 
 pub fn play(edit world: World, who: Partner, temper: Temper) {
+  claim is_conserved(world, old world)
+
   for tree in copy world.trees {
     if (world.week + tree.plot + who) % weeks_between_bids != 0 { continue }
     for root in tree.roots() { world.ask(who, root, bid(world, who, temper, tree, root)) }
@@ -68,6 +72,8 @@ fn bid(world: World, who: Partner, temper: Temper, tree: Tree, root: Cell) -> Pr
 
 // Mending comes first. Then it digs if it's short of phosphorus, and otherwise looks for customers.
 fn expand(edit world: World, who: Partner) {
+  claim is_conserved(world, old world)
+
   me = world.fungi[who]
   survey = world.soil.survey(me.network)
   can_afford =
@@ -95,6 +101,8 @@ fn custom_at(world: World, who: Partner, cell: Cell) -> Int {
 
 // Raises a mushroom, if it can from what it won't need for the winter.
 fn fruit(edit world: World, who: Partner) {
+  claim is_conserved(world, old world)
+
   me = world.fungi[who]
   is_last_year = calendar.year(world.week) == calendar.years
   reserve = if is_last_year { 0 } else { 30 + me.upkeep() * 8 }

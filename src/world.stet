@@ -51,7 +51,23 @@ pub data World {
   mined: [List<Cell>; partner_count] = [[], [], []],
 }
 
+pub spec fn all_phosphorus(world: World) -> Int {
+  world.soil.deposits.sum()
+    + world.trees.sum(tree => tree.purse.phosphorus)
+    + world.fungi.sum(one => one.purse.phosphorus)
+}
+
+// **The books balance.** Since `before`, no phosphorus has been made or lost, and each fungus's
+// sugar has changed by just what its ledger shows.
+pub spec fn is_conserved(world: World, before: World) -> Bool {
+  all_phosphorus(world) == all_phosphorus(before) and every who: Partner {
+    world.fungi[who].unexplained() == before.fungi[who].unexplained()
+  }
+}
+
 pub fn World.new(seed: Int) -> World {
+  claim every who: Partner { result.fungi[who].unexplained() == 0 }
+
   var rng = random.new(seed), species = first_species
   rng.shuffle(edit species)
   trees = List.filled_by(plot_count, plot => Tree {
@@ -78,15 +94,23 @@ pub fn World.root_owner(self, cell: Cell) -> Plot? {
 
 // Joins a cell to a fungus's heart by the cheapest threads.
 pub fn World.grow(edit self, who: Partner, target: Cell) {
+  claim is_conserved(self, old self)
+
   plan = @soil.survey(@fungi[who].network).plan(target) else fail Refusal.stone
   @fungi[who].grow(plan, @trees.first_where(tree => tree.roots().has(target)))
 }
 
 pub fn World.ask(edit self, who: Partner, root: Cell, price: Price?) {
+  claim is_conserved(self, old self)
+
   @fungi[who].asks[root] = price
 }
 
-pub fn World.fruit(edit self, who: Partner, near: Cell) { @fungi[who].fruit(@season(), near) }
+pub fn World.fruit(edit self, who: Partner, near: Cell) {
+  claim is_conserved(self, old self)
+
+  @fungi[who].fruit(@season(), near)
+}
 
 // The fungi that have raised the most mushrooms.
 pub fn World.leaders(self) -> List<Partner> {
@@ -95,36 +119,47 @@ pub fn World.leaders(self) -> List<Partner> {
 
 pub fn World.pass_week(edit self) {
   require not @is_over()
+  claim is_conserved(self, old self)
 
-  // Who mines first and which tree buys first both rotate, since there may not be enough for all.
-  for turn in 0..partner_count {
-    who = (@week + turn) % partner_count
-    @mined[who] = @fungi[who].mine(edit @soil)
-  }
-
-  @sales.clear()
-  for plot in 0..plot_count { @bask(plot) }
-  for turn in 0..plot_count { @hold_market((@week + turn) % plot_count) }
-
-  for who in 0..partner_count {
-    @record_shade(who)
-    if not @fungi[who].feed() and who == player { @report(:died_back) }
-    @fungi[who].wither(edit @rng)
-    if @season() == :winter { @fungi[who].mushrooms.clear() }
-  }
-
-  for plot in 0..plot_count { @age(plot) }
+  @mine()
+  @bask()
+  @hold_markets()
+  @tend_fungi()
+  @age_trees()
   @move_voles()
   @week += 1
 }
 
 fn World.report(edit self, take event: Event) { @news.push(News { week: @week, event }) }
 
-fn World.bask(edit self, plot: Plot) {
-  light = @trees[plot].light(@trees, @season())
-  was_fed = @trees[plot].hungry_weeks == 0
-  @trees[plot].bask(light, @season())
-  if was_fed and @trees[plot].hungry_weeks > 0 { @report(:starving(@trees[plot].name())) }
+// Who mines first rotates, since there may not be enough for all.
+fn World.mine(edit self) {
+  claim is_conserved(self, old self)
+
+  for turn in 0..partner_count {
+    who = (@week + turn) % partner_count
+    @mined[who] = @fungi[who].mine(edit @soil)
+  }
+}
+
+fn World.bask(edit self) {
+  claim is_conserved(self, old self)
+
+  season = @season()
+  light = @trees.map(tree => tree.light(@trees, season))
+  for plot in 0..plot_count {
+    was_fed = @trees[plot].hungry_weeks == 0
+    @trees[plot].bask(light[plot], season)
+    if was_fed and @trees[plot].hungry_weeks > 0 { @report(:starving(@trees[plot].name())) }
+  }
+}
+
+// Which tree buys first rotates too.
+fn World.hold_markets(edit self) {
+  claim is_conserved(self, old self)
+
+  @sales.clear()
+  for turn in 0..plot_count { @hold_market((@week + turn) % plot_count) }
 }
 
 // Whether `ledger` is `before` with a fungus's sales in one tree's account, and nothing in
@@ -146,6 +181,7 @@ fn World.hold_market(edit self, plot: Plot) {
   spec buyer = old @trees[plot]
   spec made = exchange.sales_to(buyer, (old self).season(), old @fungi)
   claim @sales == old @sales + made
+  claim is_conserved(self, old self)
 
   // **Fair trade.** The purses change by these sales, and by nothing else.
   claim @trees[plot].purse.sugar == buyer.purse.sugar - made.sum(sale => sale.price)
@@ -196,8 +232,21 @@ fn World.hold_market(edit self, plot: Plot) {
   }
 }
 
+fn World.tend_fungi(edit self) {
+  claim is_conserved(self, old self)
+
+  for who in 0..partner_count {
+    @record_shade(who)
+    if not @fungi[who].feed() and who == player { @report(:died_back) }
+    @fungi[who].wither(edit @rng)
+    if @season() == :winter { @fungi[who].mushrooms.clear() }
+  }
+}
+
 // Notes in each partner's account the sugar that its shade took from the fungus's other customers.
 fn World.record_shade(edit self, who: Partner) {
+  claim is_conserved(self, old self)
+
   season = @season()
   edit seller = @fungi[who]
   customers = @trees.filter(tree => tree.roots().any(root => seller.price_at(root) is not none))
@@ -211,8 +260,16 @@ fn World.record_shade(edit self, who: Partner) {
   }
 }
 
+fn World.age_trees(edit self) {
+  claim is_conserved(self, old self)
+
+  for plot in 0..plot_count { @age(plot) }
+}
+
 // Falling leaves and dead wood take a tree's phosphorus back to the soil.
 fn World.age(edit self, plot: Plot) {
+  claim is_conserved(self, old self)
+
   season = @season()
   edit tree = @trees[plot]
   if season == :autumn {
@@ -244,6 +301,8 @@ fn World.plant(edit self, plot: Plot) {
 
 // A vole doesn't bite in the week that it arrives, so there's always some warning.
 fn World.move_voles(edit self) {
+  claim is_conserved(self, old self)
+
   @voles.retain(vole => not vole.has_left())
   for i in 0..@voles.size {
     @voles[i].tunnel(edit @rng, @soil)
@@ -255,6 +314,8 @@ fn World.move_voles(edit self) {
 
 // Severs every fungus's thread in a cell, and returns whether there were any.
 fn World.bite(edit self, cell: Cell) -> Bool {
+  claim is_conserved(self, old self)
+
   var has_bitten = false
   for who in 0..partner_count {
     if not @fungi[who].network.sever(cell) { continue }
