@@ -55,11 +55,17 @@ pub fn root_sites(plot: Plot) -> [Cell; 3] {
   [grid.at(trunk - side, 1 + plot % 3 / 2), grid.at(trunk + side, 3), grid.at(trunk, 5 + plot % 2)]
 }
 
+pub proof fn plots_share_no_root(a: Plot, b: Plot, cell: Cell) {
+  require root_sites(a).has(cell), root_sites(b).has(cell)
+  claim a == b by { cases a }
+}
+
 pub fn Tree.name(self) -> Text { "{@species.title} {@number}" }
 pub fn Tree.trunk(self) -> Column { trunks[@plot] }
 
 pub fn Tree.roots(self) -> List<Cell> {
   claim result.size == if @height < 6 { 1 } else if @height < 14 { 2 } else { 3 }
+  claim every root in result { root_sites(@plot).has(root) }
   claim every i in 0..result.size {
     every j in 0..i { result[j] != result[i] }
   }

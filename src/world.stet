@@ -9,7 +9,8 @@ import ./ledger { Ledger }
 import ./market { Price, Purse, Sale, paid_to, sold_by }
 import ./soil { Soil }
 import ./tree {
-  Partner, Plot, Species, Tree, next_favor, partner_count, plot_count, root_sites, weeks_to_starve,
+  Partner, Percent, Plot, Species, Tree, next_favor, partner_count, plot_count, root_sites,
+  weeks_to_starve,
 }
 import ./vole { Vole }
 
@@ -65,7 +66,13 @@ pub spec fn is_conserved(world: World, before: World) -> Bool {
   }
 }
 
+// Whether each plot has its own tree, at its own position in the list.
+spec fn fills_plots(trees: [Tree]) -> Bool {
+  trees.size == plot_count and every plot: Plot { trees[plot].plot == plot }
+}
+
 pub fn World.new(seed: Int) -> World {
+  claim fills_plots(result.trees)
   claim every who: Partner { result.fungi[who].unexplained() == 0 }
 
   var rng = random.new(seed), species = first_species
@@ -117,9 +124,69 @@ pub fn World.leaders(self) -> List<Partner> {
   tree.partners.filter(who => @fungi.all(other => other.score <= @fungi[who].score))
 }
 
+// Whether each sale was at a root that's joined to its seller's heart, for the price asked there.
+spec fn are_genuine(sales: [Sale], fungi: Fungi) -> Bool {
+  every sale in sales {
+    sale.seller < partner_count
+      and fungi[sale.seller].network.is_joined(sale.root)
+      and fungi[sale.seller].asks[sale.root] == sale.price
+  }
+}
+
+// Whether every fungus has the same threads and prices as before.
+spec fn stand_still(fungi: Fungi, before: Fungi) -> Bool {
+  every who: Partner {
+    fungi[who].network == before[who].network and fungi[who].asks == before[who].asks
+  }
+}
+
+// The sugar that was paid at the roots of one plot.
+spec fn paid_at(sales: [Sale], plot: Plot) -> Int {
+  sales.sum(sale => if root_sites(plot).has(sale.root) { sale.price } else { 0 })
+}
+
+// What's sold at one plot's roots counts for that plot, and for no other.
+proof fn paid_at_one_plot(sales: [Sale], plot: Plot, other: Plot) {
+  require every sale in sales { root_sites(plot).has(sale.root) }
+  claim paid_at(sales, other) == if other == plot { sales.sum(sale => sale.price) } else { 0 }
+
+  if sales.last() is some(sale) {
+    if root_sites(other).has(sale.root) { tree.plots_share_no_root(plot, other, sale.root) }
+    paid_at_one_plot(sales[..sales.size - 1], plot, other)
+  }
+}
+
+// The sugar that a tree has to spend, after a week in this light.
+spec fn savings(tree: Tree, light: Percent, season: Season) -> Int {
+  min(tree.purse.sugar + tree.sugar_made(light, season), 30 + 3 * tree.height)
+}
+
 pub fn World.pass_week(edit self) {
   require not @is_over()
   claim is_conserved(self, old self)
+
+  // **Nothing crosses a severed thread.**
+  claim are_genuine(@sales, old @fungi)
+
+  // **Fair trade.** A fungus gains what was paid to it and what it forages, less its upkeep.
+  claim every who: Partner {
+    @fungi[who].purse.sugar == max(
+      (old @fungi)[who].purse.sugar + paid_to(@sales, who) + 1 - (old @fungi)[who].upkeep(),
+      0,
+    )
+  }
+
+  // A tree is left with its savings, less what was paid at its roots. If it died, its seedling has
+  // nothing.
+  spec season = (old self).season()
+  claim if fills_plots(old @trees) {
+    fills_plots(@trees) and every plot, tree in old @trees {
+      (@trees[plot].number == tree.number
+          and @trees[plot].purse.sugar
+            == savings(tree, tree.light(old @trees, season), season) - paid_at(@sales, plot))
+        or (@trees[plot].number > old @trees_planted and @trees[plot].purse.sugar == 0)
+    }
+  }
 
   @mine()
   @bask()
@@ -135,6 +202,8 @@ fn World.report(edit self, take event: Event) { @news.push(News { week: @week, e
 // Who mines first rotates, since there may not be enough for all.
 fn World.mine(edit self) {
   claim is_conserved(self, old self)
+  claim stand_still(@fungi, old @fungi)
+  claim every who: Partner { @fungi[who].purse.sugar == (old @fungi)[who].purse.sugar }
 
   for turn in 0..partner_count {
     who = (@week + turn) % partner_count
@@ -144,6 +213,12 @@ fn World.mine(edit self) {
 
 fn World.bask(edit self) {
   claim is_conserved(self, old self)
+  claim if fills_plots(old @trees) {
+    fills_plots(@trees) and every plot, tree in old @trees {
+      @trees[plot].number == tree.number
+        and @trees[plot].purse.sugar == savings(tree, tree.light(old @trees, @season()), @season())
+    }
+  }
 
   season = @season()
   light = @trees.map(tree => tree.light(@trees, season))
@@ -157,6 +232,17 @@ fn World.bask(edit self) {
 // Which tree buys first rotates too.
 fn World.hold_markets(edit self) {
   claim is_conserved(self, old self)
+  claim stand_still(@fungi, old @fungi) and are_genuine(@sales, old @fungi)
+  claim every who: Partner {
+    @fungi[who].purse.sugar == (old @fungi)[who].purse.sugar + paid_to(@sales, who)
+  }
+
+  claim if fills_plots(old @trees) {
+    fills_plots(@trees) and every plot, tree in old @trees {
+      @trees[plot].number == tree.number
+        and @trees[plot].purse.sugar == tree.purse.sugar - paid_at(@sales, plot)
+    }
+  }
 
   @sales.clear()
   for turn in 0..plot_count { @hold_market((@week + turn) % plot_count) }
@@ -182,6 +268,13 @@ fn World.hold_market(edit self, plot: Plot) {
   spec made = exchange.sales_to(buyer, (old self).season(), old @fungi)
   claim @sales == old @sales + made
   claim is_conserved(self, old self)
+  claim stand_still(@fungi, old @fungi) and are_genuine(made, old @fungi)
+  claim @trees[plot].number == buyer.number and @trees[plot].plot == buyer.plot
+  claim every other: Plot {
+    paid_at(made, other) == if other == buyer.plot { made.sum(sale => sale.price) } else { 0 }
+  } by {
+    paid_at_one_plot(made, buyer.plot, other)
+  }
 
   // **Fair trade.** The purses change by these sales, and by nothing else.
   claim @trees[plot].purse.sugar == buyer.purse.sugar - made.sum(sale => sale.price)
@@ -234,6 +327,10 @@ fn World.hold_market(edit self, plot: Plot) {
 
 fn World.tend_fungi(edit self) {
   claim is_conserved(self, old self)
+  claim every who: Partner {
+    @fungi[who].purse.sugar
+      == max((old @fungi)[who].purse.sugar + 1 - (old @fungi)[who].upkeep(), 0)
+  }
 
   for who in 0..partner_count {
     @record_shade(who)
@@ -246,6 +343,8 @@ fn World.tend_fungi(edit self) {
 // Notes in each partner's account the sugar that its shade took from the fungus's other customers.
 fn World.record_shade(edit self, who: Partner) {
   claim is_conserved(self, old self)
+  claim stand_still(@fungi, old @fungi)
+  claim every other: Partner { @fungi[other].purse == (old @fungi)[other].purse }
 
   season = @season()
   edit seller = @fungi[who]
@@ -260,8 +359,18 @@ fn World.record_shade(edit self, who: Partner) {
   }
 }
 
+// Whether a tree has kept its sugar, or else given way to a seedling that has none.
+spec fn has_aged(tree: Tree, before: Tree, trees_planted: Int) -> Bool {
+  (tree.number == before.number and tree.purse.sugar == before.purse.sugar)
+    or (tree.number > trees_planted and tree.purse.sugar == 0)
+}
+
 fn World.age_trees(edit self) {
   claim is_conserved(self, old self)
+  claim if fills_plots(old @trees) {
+    fills_plots(@trees)
+      and every plot, tree in old @trees { has_aged(@trees[plot], tree, old @trees_planted) }
+  }
 
   for plot in 0..plot_count { @age(plot) }
 }
@@ -269,6 +378,10 @@ fn World.age_trees(edit self) {
 // Falling leaves and dead wood take a tree's phosphorus back to the soil.
 fn World.age(edit self, plot: Plot) {
   claim is_conserved(self, old self)
+  claim @trees.size == (old @trees).size and @trees_planted >= old @trees_planted
+  claim if fills_plots(old @trees) { fills_plots(@trees) }
+  claim has_aged(@trees[plot], (old @trees)[plot], old @trees_planted)
+  claim every other in 0..@trees.size { other == plot or @trees[other] == (old @trees)[other] }
 
   season = @season()
   edit tree = @trees[plot]
@@ -302,6 +415,7 @@ fn World.plant(edit self, plot: Plot) {
 // A vole doesn't bite in the week that it arrives, so there's always some warning.
 fn World.move_voles(edit self) {
   claim is_conserved(self, old self)
+  claim every who: Partner { @fungi[who].purse == (old @fungi)[who].purse }
 
   @voles.retain(vole => not vole.has_left())
   for i in 0..@voles.size {
@@ -315,6 +429,12 @@ fn World.move_voles(edit self) {
 // Severs every fungus's thread in a cell, and returns whether there were any.
 fn World.bite(edit self, cell: Cell) -> Bool {
   claim is_conserved(self, old self)
+  claim every who: Partner { @fungi[who].purse == (old @fungi)[who].purse }
+
+  // A vole spares nobody's thread but a heart.
+  claim every who: Partner {
+    @fungi[who].network.has(cell) == (cell == @fungi[who].network.heart)
+  }
 
   var has_bitten = false
   for who in 0..partner_count {
