@@ -120,6 +120,103 @@ test "a vole leaves after two bites" {
   expect world.fungi[player].network.joined_cells().size == grid.cell_count - 2
 }
 
+test "a vole bites through every fungus's thread in its cell, and only the player's is news" {
+  var world = World.new(1)
+  victims: List<Partner> = each([0], [1], [2], [1, 2], [0, 1, 2])
+  for who in victims { world.fungi[who].network.add(grid.all) }
+  world.voles = [Vole { cell: grid.at(9, 1), heading: 1 }]
+  world.pass_week()
+
+  vole = world.voles[0]
+  for who in victims { expect not world.fungi[who].network.has(vole.cell) }
+
+  expect vole.bites_left == 1 and world.has_reported(:bitten) == victims.has(player)
+}
+
+test "a vole that finds nothing leaves after 14 weeks" {
+  var world = World.new(1)
+  world.week = 36  // No other vole comes in winter.
+  world.voles = [Vole { cell: grid.at(9, 1), heading: 1 }]
+  world.pass_weeks(12)
+  expect world.voles.size == 1
+  world.pass_week()
+  expect not world.voles[0].has_left()
+  world.pass_week()
+  expect world.voles[0].has_left()
+}
+
+test "voles come by themselves, but not in winter" {
+  var world = World.new(each(0..3)), arrivals = List<Season>()
+  while not world.is_over() {
+    season = world.season()
+    world.pass_week()
+    if world.voles.any(vole => vole.weeks_left == 14) { arrivals.push(season) }
+  }
+
+  expect 10 <= arrivals.size <= 35 and not arrivals.has(:winter)
+}
+
+test "threads that are cut off mine nothing, cost nothing and wither away as the weeks pass" {
+  var world = World.new(1)
+  who: Partner = each(0..partner_count)
+  stranded = grid.all.filter(cell => grid.row(cell) >= 8)  // too deep for a vole
+  world.fungi[who].network.add(stranded)
+  soil = copy world.soil
+
+  // About half of the 120 last for 12 weeks.
+  world.pass_weeks(12)
+  expect 40 <= world.fungi[who].network.cut_off_cells().size <= 75
+  world.pass_weeks(200)
+  expect world.fungi[who].network == Fungus.new(hearts[who]).network
+  expect world.fungi[who].ledger.overhead == 0
+  expect stranded.all(cell => world.soil.deposits[cell] == soil.deposits[cell])
+}
+
+test "trees take turns to buy first, so a short store doesn't go to the best price" {
+  var world = selling_to([]), buyers = List<Plot?>()
+  world.fungi[player].network.add(grid.all)
+  world.soil.deposits = [0; grid.cell_count]
+  for root in root_sites(3) { world.ask(player, root, 5) }
+  for _ in 0..plot_count {
+    world.fungi[player].purse.phosphorus = 1
+    world.pass_week()
+    buyers += world.sales.map(sale => world.root_owner(sale.root))
+  }
+
+  expect buyers == [0, 1, 2, 3, 4, 5, 6]
+}
+
+test "fungi that share a cell take turns to mine its last unit" {
+  var world = World.new(1), miners = List<Partner>()
+  shared = grid.at(17, 4)
+  for edit one in world.fungi {
+    one.network.add(List.filled_by(30, column => grid.at(column, 4)))
+  }
+
+  for _ in 0..2 * partner_count {
+    world.voles.clear()
+    world.soil.deposits = [0; grid.cell_count]
+    world.soil.deposits[shared] = 1
+    world.pass_week()
+    miners += tree.partners.filter(who => world.mined[who] == [shared])
+  }
+
+  expect miners == [0, 1, 2, 0, 1, 2]
+}
+
+test "leaves return a twentieth of a tree's phosphorus to the soil under it, each week of autumn" {
+  var world = World.new(1)
+  world.week = each(0, 23, 24, 35, 36)
+  shed = if 24 <= world.week < 36 { 10 } else { 0 }
+  world.soil.deposits = [0; grid.cell_count]
+  world.trees[3].purse.phosphorus = 200
+  world.pass_week()
+
+  under = grid.all.filter(cell => grid.row(cell) < 2 and 18 <= grid.column(cell) <= 22)
+  expect world.trees[3].purse.phosphorus == 200 - shed
+  expect under.sum(cell => world.soil.deposits[cell]) == shed
+}
+
 fn World.phosphorus(self) -> Int {
   @soil.deposits.sum()
     + @trees.sum(tree => tree.purse.phosphorus)
