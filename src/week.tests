@@ -1,0 +1,212 @@
+// Plays whole games, and compares each week with a plain version of the rules in NOTES.md.
+//
+// The plain week shares none of the game's rules for mining, trading, favor, upkeep or growth. It
+// does ask the game which cells are joined, where the roots are, and how much sugar a tree makes
+// and phosphorus it wants.
+import ./calendar { Season }
+import ./grid { Cell }
+import ./ledger { Account }
+import ./market { Price, Purse }
+import ./rival { Temper }
+import ./tree { Partner, Plot, Tree, partners }
+import ./world { World, player }
+
+data Deal { seller: Partner, root: Cell, price: Size }
+
+fn mine(edit world: World, who: Partner) {
+  edit miner = world.fungi[who]
+  for cell in grid.all {
+    if miner.network.is_joined(cell)
+        and world.soil.deposits[cell] > 0
+        and miner.purse.phosphorus < 40 {
+      world.soil.deposits[cell] -= 1
+      miner.purse.phosphorus += 1
+    }
+  }
+}
+
+// Every unit that the fungi could pass to a tree this week, in the order that it would take them.
+fn units_on_offer(world: World, plot: Plot) -> List<Deal> {
+  tree = world.trees[plot]
+  var units = List<Deal>()
+  for seller in partners {
+    is_favorite = partners.all(other => other == seller or tree.favor[other] < tree.favor[seller])
+    for root in tree.roots() {
+      if world.fungi[seller].network.is_joined(root)
+          and world.fungi[seller].asks[root] is some(price) {
+        units.grow_by(if is_favorite { 3 } else { 2 }, Deal { seller, root, price })
+      }
+    }
+  }
+
+  units.sorted_by(unit => (unit.price, -tree.favor[unit.seller], unit.seller))
+}
+
+fn trade(edit world: World, plot: Plot, season: Season) -> List<Deal> {
+  units = units_on_offer(world, plot)
+  edit tree = world.trees[plot]
+  if season == :winter and tree.species != :pine { return [] }
+
+  wanted = tree.demand(season).units
+  for edit favor in tree.favor { favor -= favor.ceil_div(8) }
+
+  var deals = List<Deal>()
+  for unit in units {
+    edit seller = world.fungi[unit.seller]
+    can_pay = unit.price <= min(tree.species.limit, tree.purse.sugar)
+    if deals.size == wanted or not can_pay or seller.purse.phosphorus == 0 { continue }
+
+    tree.purse.sugar -= unit.price
+    seller.purse.sugar += unit.price
+    seller.purse.phosphorus -= 1
+    tree.purse.phosphorus += 1
+    tree.favor[unit.seller] += 100 - 10 * unit.price
+    edit account = seller.ledger.accounts.get_or_insert(tree.number, Account { name: tree.name() })
+    account.units += 1
+    account.earned += unit.price
+    deals.push(unit)
+  }
+
+  growth = tree.growth + deals.size
+  tree.height = min(tree.height + growth / tree.species.units_per_meter, tree.species.max_height)
+  tree.growth = growth % tree.species.units_per_meter
+  deals
+}
+
+// Returns the fungi that couldn't pay in full.
+fn pay_upkeep(edit world: World) -> List<Partner> {
+  var debtors = List<Partner>()
+  for who in partners {
+    edit payer = world.fungi[who]
+    threads = grid.all.count(cell => payer.network.is_joined(cell))
+    due = if threads < 12 { 0 } else { threads / 6 }
+    paid = min(due, payer.purse.sugar + 1)
+    payer.purse.sugar += 1 - paid
+    payer.ledger.foraged += 1
+    payer.ledger.overhead += paid
+    if paid < due { debtors.push(who) }
+  }
+
+  debtors
+}
+
+// Passes a week both ways. Chance decides withering, voles and gales, so for those it checks only
+// that what happened was allowed.
+fn check_week(edit world: World) {
+  before = copy world
+  (week, season) = (before.week, before.season())
+  world.pass_week()
+
+  var plain = copy before, deals = List<Deal>()
+  for turn in week..week + 3 { mine(edit plain, turn % 3) }
+  for edit tree in plain.trees {
+    made = tree.sugar_made(tree.light(before.trees, season), season)
+    tree.purse.sugar = min(tree.purse.sugar + made, 30 + 3 * tree.height)
+  }
+
+  for turn in week..week + 7 { deals += trade(edit plain, turn % 7, season) }
+  debtors = pay_upkeep(edit plain)
+
+  expect world.sales.map(sale => Deal { seller: sale.seller, root: sale.root, price: sale.price })
+    == deals
+  check_books(world, plain)
+  check_trees(world, plain)
+  for who in partners { check_threads(world, before, who, debtors.has(who)) }
+}
+
+fn check_books(world: World, plain: World) {
+  for who in partners {
+    // The plain week doesn't work out shade.
+    var ledger = copy world.fungi[who].ledger, expected = copy plain.fungi[who].ledger
+    for _, edit account in ledger.accounts { account.shade = 0 }
+    for _, edit account in expected.accounts { account.shade = 0 }
+    expect ledger == expected and world.fungi[who].purse == plain.fungi[who].purse
+    expect world.fungi[who].asks == plain.fungi[who].asks
+  }
+}
+
+fn check_trees(world: World, plain: World) {
+  season = plain.season()
+  var fallen = 0
+  for plot, expected in plain.trees {
+    tree = world.trees[plot]
+    if tree.number == expected.number {
+      leaves = if season == :autumn { expected.purse.phosphorus / 20 } else { 0 }
+      fallen += leaves
+      expect tree.purse.phosphorus == expected.purse.phosphorus - leaves
+      expect tree.purse.sugar == expected.purse.sugar and tree.favor == expected.favor
+      expect (tree.species, tree.height, tree.growth)
+        == (expected.species, expected.height, expected.growth)
+      expect tree.hungry_weeks < 30
+    } else {
+      fallen += expected.purse.phosphorus
+      may_blow_down = season == :winter and expected.height == expected.species.max_height
+      expect expected.hungry_weeks == 29 or may_blow_down
+      expect tree == Tree { number: tree.number, species: tree.species, plot }
+      expect tree.number > plain.trees_planted
+    }
+  }
+
+  expect Set.of(world.trees.map(tree => tree.number)).size == 7
+
+  // What fell lies in the top two rows.
+  (soil, expected, top) = (world.soil.deposits, plain.soil.deposits, 2 * grid.columns)
+  expect soil[top..] == expected[top..] and soil[..top].sum() == expected[..top].sum() + fallen
+}
+
+// A thread is lost only to a vole, to withering once it's cut off, or for want of upkeep.
+fn check_threads(world: World, before: World, who: Partner, is_debtor: Bool) {
+  (now, was) = (world.fungi[who].network, before.fungi[who].network)
+  expect grid.all.all(cell => was.has(cell) or not now.has(cell))
+
+  // A vole that has just arrived still has all of its 14 weeks.
+  gnawed = world.voles.filter(vole => vole.weeks_left < 14).map(vole => vole.cell)
+  expect gnawed.all(cell => cell == was.heart or not now.has(cell))
+
+  lost = grid.all.filter(cell => was.is_joined(cell) and not now.has(cell))
+  if is_debtor {
+    farthest = grid.all.filter_map(cell => was.route(cell)?.steps).max()
+    expect lost.any(cell => was.route(cell)?.steps == farthest)
+  }
+
+  expect lost.count(cell => not gnawed.has(cell)) <= if is_debtor { 1 } else { 0 }
+}
+
+test "each week of a game among three bidders goes by the plain rules" {
+  var world = World.new(each(0..4))
+  while not world.is_over() {
+    rival.play(edit world, player, Temper { floor: 1, patience: 1 })
+    rival.play(edit world, 1, rival.undercutter)
+    rival.play(edit world, 2, rival.haggler)
+    check_week(edit world)
+  }
+
+  // The games weren't idle ones, and a seedling has traded.
+  expect world.fungi.any(
+    one => one.ledger.accounts.any((number, account) => number > 7 and account.units > 0)
+  )
+}
+
+// A fungus's store, and the same price at every root.
+data Stall { sugar: u8, phosphorus: u8, price: Price? }
+
+test "so does a crowded wood, where every fungus starts at every root and soon can't pay" (
+  seed: Int,
+  week: u8,
+  stalls: [Stall; 3],
+  heights: [u8; 7],
+  cuts: List<(Partner, Cell)>,
+) {
+  var world = World.new(seed)
+  world.week = week
+  for plot, edit tree in world.trees { tree.height = 1 + heights[plot] % tree.species.max_height }
+  for who, stall in stalls {
+    edit one = world.fungi[who]
+    one.network.add(grid.all.filter(cell => grid.row(cell) <= 6))
+    one.purse = Purse { sugar: stall.sugar, phosphorus: stall.phosphorus }
+    one.asks = [stall.price; grid.cell_count]
+  }
+
+  for (who, cell) in cuts { _ = world.fungi[who].network.sever(cell) }
+  for _ in 0..8 { check_week(edit world) }
+}
