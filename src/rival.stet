@@ -6,7 +6,7 @@ import ./grid { Cell }
 import ./market { Price }
 import ./soil { Survey }
 import ./tree { Partner, Tree, root_flow }
-import ./world { World, is_conserved }
+import ./world { World, is_conserved, is_own_move, trees_have_paid }
 
 // A rival doesn't like to ask less than `floor`, and considers a new thread once in `patience`
 // weeks.
@@ -27,6 +27,7 @@ const hard_times = 20
 // Lets both rivals move, and then passes the week.
 pub fn play_week(edit world: World) {
   claim is_conserved(world, old world)
+  claim trees_have_paid(world, old world)
 
   play(edit world, 1, undercutter)
   play(edit world, 2, haggler)
@@ -35,6 +36,7 @@ pub fn play_week(edit world: World) {
 
 pub fn play(edit world: World, who: Partner, temper: Temper) {
   claim is_conserved(world, old world)
+  claim is_own_move(world, old world, who)
 
   for tree in copy world.trees {
     if (world.week + tree.plot + who) % weeks_between_bids != 0 { continue }
@@ -73,6 +75,7 @@ fn bid(world: World, who: Partner, temper: Temper, tree: Tree, root: Cell) -> Pr
 // Mending comes first. Then it digs if it's short of phosphorus, and otherwise looks for customers.
 fn expand(edit world: World, who: Partner) {
   claim is_conserved(world, old world)
+  claim is_own_move(world, old world, who)
 
   me = world.fungi[who]
   survey = world.soil.survey(me.network)
@@ -102,6 +105,7 @@ fn custom_at(world: World, who: Partner, cell: Cell) -> Int {
 // Raises a mushroom, if it can from what it won't need for the winter.
 fn fruit(edit world: World, who: Partner) {
   claim is_conserved(world, old world)
+  claim is_own_move(world, old world, who)
 
   me = world.fungi[who]
   is_last_year = calendar.year(world.week) == calendar.years

@@ -99,9 +99,17 @@ pub fn World.root_owner(self, cell: Cell) -> Plot? {
   try @trees.find_where(tree => tree.roots().has(cell))
 }
 
+// Whether nothing has changed but one fungus. So its move can't touch a tree, the soil or a rival.
+pub spec fn is_own_move(world: World, before: World, who: Partner) -> Bool {
+  identical(world, World { ..before, fungi: world.fungi }) and every other: Partner {
+    other == who or identical(world.fungi[other], before.fungi[other])
+  }
+}
+
 // Joins a cell to a fungus's heart by the cheapest threads.
 pub fn World.grow(edit self, who: Partner, target: Cell) {
   claim is_conserved(self, old self)
+  claim is_own_move(self, old self, who)
 
   plan = @soil.survey(@fungi[who].network).plan(target) else fail Refusal.stone
   @fungi[who].grow(plan, @trees.first_where(tree => tree.roots().has(target)))
@@ -109,12 +117,14 @@ pub fn World.grow(edit self, who: Partner, target: Cell) {
 
 pub fn World.ask(edit self, who: Partner, root: Cell, price: Price?) {
   claim is_conserved(self, old self)
+  claim is_own_move(self, old self, who)
 
   @fungi[who].asks[root] = price
 }
 
 pub fn World.fruit(edit self, who: Partner, near: Cell) {
   claim is_conserved(self, old self)
+  claim is_own_move(self, old self, who)
 
   @fungi[who].fruit(@season(), near)
 }
@@ -161,6 +171,22 @@ spec fn savings(tree: Tree, light: Percent, season: Season) -> Int {
   min(tree.purse.sugar + tree.sugar_made(light, season), 30 + 3 * tree.height)
 }
 
+// A week after `before`, each tree is left with its savings, less what was paid at its roots. If it
+// died, its seedling has nothing.
+pub spec fn trees_have_paid(world: World, before: World) -> Bool {
+  season = before.season()
+  if fills_plots(before.trees) {
+    fills_plots(world.trees) and every plot, tree in before.trees {
+      now = world.trees[plot]
+      left = savings(tree, tree.light(before.trees, season), season) - paid_at(world.sales, plot)
+      (now.number == tree.number and now.purse.sugar == left)
+        or (now.number > before.trees_planted and now.purse.sugar == 0)
+    }
+  } else {
+    true
+  }
+}
+
 pub fn World.pass_week(edit self) {
   require not @is_over()
   claim is_conserved(self, old self)
@@ -176,17 +202,7 @@ pub fn World.pass_week(edit self) {
     )
   }
 
-  // A tree is left with its savings, less what was paid at its roots. If it died, its seedling has
-  // nothing.
-  spec season = (old self).season()
-  claim if fills_plots(old @trees) {
-    fills_plots(@trees) and every plot, tree in old @trees {
-      (@trees[plot].number == tree.number
-          and @trees[plot].purse.sugar
-            == savings(tree, tree.light(old @trees, season), season) - paid_at(@sales, plot))
-        or (@trees[plot].number > old @trees_planted and @trees[plot].purse.sugar == 0)
-    }
-  }
+  claim trees_have_paid(self, old self)
 
   @mine()
   @bask()
