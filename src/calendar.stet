@@ -23,4 +23,5 @@ pub fn week_of_season(week: Size) -> Int { week % weeks_per_season + 1 }
 
 expect season(11) == :spring and season(12) == :summer and season(48) == :spring
 expect year(47) == 1 and year(48) == 2 and week_of_season(12) == 1
+expect year(total_weeks - 1) == 6
 expect season(total_weeks - 1) == :autumn and season(total_weeks) == :winter

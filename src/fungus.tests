@@ -67,6 +67,7 @@ test "a mushroom needs autumn, a free joined thread at the surface, and more sug
   expect fungus.fruit(:summer, at(9, 9)) fails :not_autumn
   for _ in 0..2 { fungus.fruit(:autumn, at(9, 9)) }
   expect fungus.mushrooms == [7, 6] and fungus.score == 2 and fungus.purse.sugar == 10
+  expect fungus.ledger == Ledger { fruiting: 70 }
   expect fungus.fruit(:autumn, at(9, 9)) fails :costs(50)
 }
 

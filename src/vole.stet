@@ -35,12 +35,12 @@ pub fn Vole.tunnel(edit self, edit rng: Rng, soil: Soil) {
   }
 }
 
-test "a vole stays in the upper soil, and out of the stones" (seed: Int) {
+test "a vole stays in the top five rows, and out of the stones" (seed: Int) {
   var rng = random.new(seed)
   soil = Soil.generate(edit rng, [])
   var vole = Vole.new(edit rng)
   while not vole.has_left() {
     vole.tunnel(edit rng, soil)
-    expect grid.row(vole.cell) <= deepest_row and not soil.stones[vole.cell]
+    expect grid.row(vole.cell) < 5 and not soil.stones[vole.cell]
   }
 }

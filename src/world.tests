@@ -6,6 +6,9 @@ fn selling_to(plots: [Plot]) -> World {
   world
 }
 
+// The top two rows of soil, around that plot's trunk.
+const under_plot_3 = grid.all.filter(cell => grid.row(cell) < 2 and 18 <= grid.column(cell) <= 22)
+
 fn World.pass_weeks(edit self, count: Size) {
   for _ in 0..count { @pass_week() }
 }
@@ -35,6 +38,8 @@ test "the ledger shows what one customer's shade takes from another" {
 
   // In spring the birch would make 12, and it makes 6 in 55% of the light.
   expect world.fungi[player].ledger.accounts.values().map(account => account.shade) == [6, 0]
+  world.pass_week()
+  expect world.fungi[player].ledger.accounts.values().map(account => account.shade) == [12, 0]
 }
 
 test "a tree that starves in the shade gives way to a seedling" {
@@ -46,6 +51,47 @@ test "a tree that starves in the shade gives way to a seedling" {
   expect world.has_reported(:starving("Birch 5")) and world.has_reported(:starved("Birch 5"))
   expect not world.trees[4].is_starving(world.trees[4].light(world.trees, :summer))
   expect world.trees[4].height == 1 and world.trees[4].number > plot_count
+}
+
+test "any species may come up in full light, and in shade only those that can live there" {
+  var world = World.new(1), sunny = Set<Species>(), shady = Set<Species>()
+  world.trees[3] = Tree { number: 4, species: :oak, plot: 3, height: 25 }
+  world.trees[5] = Tree { number: 6, species: :oak, plot: 5, height: 25 }
+  for plot in [1, 2, 6] { world.plant(plot) }
+  for _ in 0..40 {
+    for plot in [0, 4] { world.plant(plot) }
+    sunny.add(world.trees[0].species)
+    shady.add(world.trees[4].species)
+  }
+
+  // The two oaks leave 30% of the light, which is just enough for a third.
+  expect sunny == Set.of(Species.all) and shady == Set.of([Species.hazel, :oak])
+}
+
+test "a dead tree's phosphorus lands under it" {
+  var world = World.new(1)
+  world.soil.deposits = [0; grid.cell_count]
+  world.trees[3].purse.phosphorus = 50
+  world.trees[3].hungry_weeks = 30
+  world.age(3)
+  expect under_plot_3.sum(cell => world.soil.deposits[cell]) == 50
+}
+
+test "threads grown to a root are charged to its tree, and those that only pass one are overhead" {
+  var world = selling_to([])
+  world.soil = Soil {}
+  root = root_sites(3)[0]
+  world.fungi[player].network.add([grid.at(17, 3), grid.at(17, 2), grid.at(17, 1)])
+  expect root == grid.at(22, 1)
+
+  var direct = copy world
+  direct.grow(player, root)
+  expect direct.fungi[player].ledger.account(world.trees[3]).reaching == 5
+  expect direct.fungi[player].ledger.overhead == 0
+
+  world.grow(player, grid.at(24, 1))
+  expect world.fungi[player].price_at(root) == 4
+  expect world.fungi[player].ledger == Ledger { overhead: 7 }
 }
 
 test "a seedling has an account of its own, and the old tree's price" {
@@ -89,12 +135,15 @@ test "a gale fells a full-grown tree, and its phosphorus goes back to the soil" 
 
 test "mushrooms are gone by spring, but still count" {
   var world = selling_to([])
+  who: Partner = each(0..partner_count)
   expect world.leaders() == [0, 1, 2]
   world.pass_weeks(24)
-  world.grow(player, grid.at(17, 0))
-  world.fruit(player, 0)
-  world.pass_weeks(24)
-  expect world.fungi[player].mushrooms.is_empty() and world.leaders() == [player]
+  world.grow(who, grid.at(grid.column(hearts[who]), 0))
+  world.fruit(who, 0)
+  world.pass_weeks(11)
+  expect world.fungi[who].mushroom_cost() == 40
+  world.pass_weeks(13)
+  expect world.fungi[who].mushrooms.is_empty() and world.leaders() == [who]
 }
 
 test "a bite stops the trade beyond it, until it's mended" {
@@ -212,9 +261,8 @@ test "leaves return a twentieth of a tree's phosphorus to the soil under it, eac
   world.trees[3].purse.phosphorus = 200
   world.pass_week()
 
-  under = grid.all.filter(cell => grid.row(cell) < 2 and 18 <= grid.column(cell) <= 22)
   expect world.trees[3].purse.phosphorus == 200 - shed
-  expect under.sum(cell => world.soil.deposits[cell]) == shed
+  expect under_plot_3.sum(cell => world.soil.deposits[cell]) == shed
 }
 
 fn World.phosphorus(self) -> Int {
