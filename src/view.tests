@@ -1,5 +1,7 @@
 // A Session runs the view with no terminal.
 import ./calendar
+import ./market { Sale }
+import ./rival
 import ./tree { Tree }
 import ./world { player }
 
@@ -63,6 +65,34 @@ test "a thread can be cut, found and mended" {
   expect game.type_keys("\rm").contains("Nothing is cut off")
 }
 
+test "a price stays with its root through a cut" {
+  var game = Game {}
+  expect game.type_keys("\t\r7x").contains("No offers")
+  expect game.type_keys("\r").contains("You 7 ")
+}
+
+test "a key that passes a week does just that, with both rivals playing" {
+  var game = Game {}
+  _ = game.type_keys("\t\r")
+  var expected = copy game.app.world
+  for _ in 0..10 { rival.play_week(edit expected) }
+  _ = game.type_keys(".".repeat(10))
+
+  world = game.app.world
+  expect world.trees == expected.trees and world.fungi == expected.fungi
+  expect world.soil == expected.soil
+}
+
+test "the header shows a week's income, with foraging and less upkeep" {
+  var game = Game {}
+  edit me = game.app.world.fungi[player]
+  me.network.add(List.filled_by(24, column => grid.at(column, 4)))
+  expect game.type_keys("").contains("Sugar 80 -3 ")
+
+  game.app.world.sales = [0, 1].map(seller => Sale { offer: 0, seller, root: 0, price: 7 })
+  expect game.type_keys("").contains("Sugar 80 +4 ")
+}
+
 test "a key that can't work says why" {
   expect screen_after("5").contains("Prices are set at roots")
   expect screen_after("f").contains("only come up in autumn")
@@ -82,9 +112,16 @@ test "weeks pass only while the game runs, and fits its window" {
   game.wait(10)
   expect game.app.world.week == 3
 
-  game.session.resize((79, 24))
+  game.session.resize(each((79, 24), (80, 23)))
   game.wait(20)
   expect game.app.world.week == 3 and game.type_keys("").contains("needs a window")
+}
+
+test "time stands still on the help, and while it asks about leaving" {
+  var game = Game {}
+  _ = game.type_keys(". " + each("?", "q"))
+  game.wait(40)
+  expect game.app.world.week == 1
 }
 
 fn words_of_line(screen: Str, start: Str) -> Text {
@@ -107,6 +144,18 @@ test "the ledger shows which partnerships paid" {
   expect words_of_line(screen, "Oak 99") == "Oak 99 † 0 0 -10 0 0 -10 ░░░░"
   expect screen.contains("40 from trees") and screen.contains("20 on threads and upkeep")
   expect game.type_keys("l").contains("Phosphorus")
+}
+
+test "the ledger's last lines account for all of the player's sugar" {
+  var game = Game {}
+  edit me = game.app.world.fungi[player]
+  (me.ledger.foraged, me.ledger.overhead, me.ledger.fruiting, me.purse.sugar) = (13, 6, 30, 62)
+  me.ledger.account(Tree { number: 1, species: :pine, plot: 0 }).reaching = 4
+  me.ledger.record_sale(Tree { number: 2, species: :oak, plot: 1 }, 9)
+
+  screen = game.type_keys("l")
+  expect words_of_line(screen, "In:") == "In: 80 to start, 9 from trees, 13 foraged"
+  expect words_of_line(screen, "Out:") == "Out: 10 on threads and upkeep, 30 on mushrooms. 62 left"
 }
 
 test "a long ledger scrolls to its end, while time stands still" {
@@ -133,6 +182,8 @@ test "the game ends on the ledger, which names the winners" {
   var won = Game {}, lost = Game {}
   expect won.finish(101).contains("you win")
   expect lost.finish(99).contains("a tie between Agaric and Amethyst")
+  lost.app.world.fungi[2].score += 1
+  expect lost.type_keys("").contains("and Amethyst wins")
 }
 
 test "a finished wood can't be changed, and only then does n start another" {
@@ -161,6 +212,18 @@ test "q asks before it ends a game that's under way" {
   expect not game.type_keys("n").contains("Leave this wood?") and not game.session.has_quit()
   _ = game.type_keys("qy")
   expect game.session.has_quit()
+}
+
+test "q doesn't ask once the game is over, or in a window that's too small to ask in" {
+  var finished = Game {}, small = Game {}
+  _ = finished.finish(0)
+  _ = finished.type_keys("q")
+  expect finished.session.has_quit()
+
+  _ = small.type_keys(".")
+  small.session.resize((40, 10))
+  _ = small.type_keys("q")
+  expect small.session.has_quit()
 }
 
 type Step = key(u8) | weeks(u8) | resize(columns: u8, rows: u8)
