@@ -19,8 +19,9 @@
 ## Other rules
 Trading
 - Each root passes 2 units a week from each fungus, or 3 from the tree's favorite.
-- Each unit sold earns more favor the lower its price. Favor fades by an eighth each week that the
-  tree is in leaf. If two fungi tie for the most, the tree has no favorite.
+- Each unit sold earns more favor the lower its price, from 10 at a price of 9 to 90 at a price of 1.
+  Favor fades by an eighth each week that the tree is in leaf. If two fungi tie for the most, the
+  tree has no favorite.
 - Offers that are equal in price and favor sell in this order: the player, Agaric, Amethyst.
 - A birch pays up to 5, a hazel or a pine up to 6, and an oak up to 8. Only pines trade in winter.
 - A thread that reaches a root, even in passing, sells there at 4 until its price is changed. A price
@@ -36,7 +37,7 @@ Threads
 - Upkeep is 1 sugar a week for every 6 joined threads, and nothing for fewer than 12. While it can't
   be paid, the farthest thread dies each week. A heart forages 1 sugar a week, and never dies.
 - Threads that are cut off cost nothing, and wither at random. Mending reuses those that are left.
-- A vole stays in the top five rows, and leaves after two bites or 14 weeks.
+- A vole bites any fungus's thread, stays in the top five rows, and leaves after two bites or 14 weeks.
 - An autumn's first mushroom costs 30, and each one after it 10 more. Each needs its own column.
 
 Trees
@@ -44,10 +45,12 @@ Trees
 - A tree grows only on phosphorus that it has bought, and adds a root at 6 m and at 14 m.
 - A tree saves at most 30 sugar, and 3 more for each meter.
 - A tree dies after 30 weeks with too little light, and a winter gale may fell a full-grown one. A
-  seedling that suits the light takes its place.
-- Autumn leaves and dead trees return their phosphorus to the top two rows of soil.
+  seedling that suits the light takes its place, or a hazel if none does.
+- Autumn leaves and dead trees return their phosphorus to the top two rows of soil. Leaves take a
+  twentieth of the tree's each week.
 
 The ledger and the screen
+- Each tree has its own account, so a seedling doesn't inherit the old tree's.
 - Threads grown with the cursor on a root are charged to that tree. Other threads and upkeep are
   overhead, which is shared by the units sold. Shade is shown, but isn't taken from the profit.
 - Time stands still on the ledger and the help, and while the window is too small.

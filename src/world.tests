@@ -68,6 +68,16 @@ test "any species may come up in full light, and in shade only those that can li
   expect sunny == Set.of(Species.all) and shady == Set.of([Species.hazel, :oak])
 }
 
+test "a hazel comes up where nothing could live" {
+  var world = World.new(1)
+  for plot in 0..plot_count {
+    world.trees[plot] = Tree { number: plot + 1, species: :oak, plot, height: 30 }
+  }
+
+  world.plant(3)
+  expect world.trees[3].species == :hazel and world.trees[3].light(world.trees, :summer) < 15
+}
+
 test "a dead tree's phosphorus lands under it" {
   var world = World.new(1)
   world.soil.deposits = [0; grid.cell_count]
