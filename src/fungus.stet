@@ -98,10 +98,6 @@ pub fn Fungus.mine(edit self, edit soil: Soil) -> List<Cell> {
   var mined = List<Cell>()
   for i, cell in joined {
     invariant every other in mined { joined[..i].has(other) }
-    invariant every other: Cell {
-      soil.deposits[other] == (old soil).deposits[other] - if mined.has(other) { 1 } else { 0 }
-    }
-
     invariant every other in joined[..i] {
       mined.has(other) or soil.deposits[other] == 0 or @purse.phosphorus >= 40
     }

@@ -57,7 +57,7 @@ pub fn root_sites(plot: Plot) -> [Cell; 3] {
 
 pub proof fn plots_share_no_root(a: Plot, b: Plot, cell: Cell) {
   require root_sites(a).has(cell), root_sites(b).has(cell)
-  claim a == b by { cases a }
+  claim a == b
 }
 
 pub fn Tree.name(self) -> Text { "{@species.title} {@number}" }

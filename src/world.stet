@@ -161,6 +161,7 @@ proof fn paid_at_one_plot(sales: [Sale], plot: Plot, other: Plot) {
   claim paid_at(sales, other) == if other == plot { sales.sum(sale => sale.price) } else { 0 }
 
   if sales.last() is some(sale) {
+    // A sale can't count twice, since its root belongs to only one plot.
     if root_sites(other).has(sale.root) { tree.plots_share_no_root(plot, other, sale.root) }
     paid_at_one_plot(sales[..sales.size - 1], plot, other)
   }
