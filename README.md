@@ -27,21 +27,46 @@ tree's favor, but veins run out, and a tree that you feed well will shade your o
 Voles bite through shallow threads, so a loop is good insurance.
 
 ## What's proved
-- **Cheapest first.** A tree buys from no offer while a cheaper one has more to sell, or one as
-  cheap from a partner with more favor. It stops only when it's full, or can't or won't pay for
-  what's left. Its offers are just those of the fungi that are joined to its roots and selling there.
+- **Cheapest first.** At the moment of each sale, nothing better is on offer at that tree's roots:
+  nothing cheaper, and nothing as cheap from a partner with more favor. A tree buys no more than it
+  wants in that season, pays no more than its species' limit, and takes at most 2 units a week from
+  a fungus at each root, or 3 from its favorite. It stops only when it's full, or can't or won't pay
+  for what's left. Only pines buy in winter.
+  How many units a tree wants, and that each tree gets its turn every week, are only tested.
 - **Fair trade.** Each sale is one whole unit at the price asked at that root. The tree loses exactly
-  the sugar that the seller gains, and gains exactly the phosphorus that the seller loses.
+  the sugar that the seller gains, and gains exactly the phosphorus that the seller loses. A tree
+  that lives through a week ends it with the sugar that it had and made, up to the most that it can
+  save, less what it paid. A fungus ends it with what it had, was paid and foraged, less the upkeep
+  that it could pay.
+  How much light a tree gets, and how much sugar that makes, are only tested.
+- **Favor.** When a tree trades, its old favor fades by an eighth, and each unit earns favor by the
+  rule in NOTES.md. Of two partners that stood level, one that gave as many units for less sugar
+  comes out ahead. A sleeping tree forgets nothing. The favorite is the one partner with the most.
+  That nothing else in a week changes favor is only tested.
 - **Nothing crosses a severed thread.** A cell counts as joined exactly when an unbroken chain of
-  threads leads from it to the heart. A fungus mines, sells and fruits only at joined cells, and
-  mining gives it exactly what the soil loses.
+  threads leads from it to the heart. A fungus mines, sells, fruits and pays upkeep only at joined
+  cells. When it mines, each joined thread takes a unit if there is one, until the store is full.
+  Withering takes only threads that are cut off, and a bite cuts every fungus's thread in its cell,
+  unless that's a heart.
+  That mining, withering and bites do happen as the weeks pass is only tested.
+- **The books balance.** No week, and no growing, pricing or fruiting, makes or loses phosphorus, or
+  changes a fungus's sugar by anything but what its ledger shows. Each sale goes in the seller's
+  account under the buyer's number. Once anything is sold, the shares of overhead add up to all of it.
+  That no two trees have the same number, which account pays for new threads, the size of each
+  share, and shade are only tested.
+- **Fair play.** A rival's moves change nothing but its own fungus. A mushroom comes up exactly when
+  it's autumn, a joined thread in the top row has none, and the fungus can pay.
 
+The proofs stop at the rules. That the keys make the right moves, and that the screen shows what
+happened, are only tested.
+
+## What's checked at run time
 A purse's type can't hold less than zero, so an overdraft is impossible: wherever that isn't proved,
-it's checked at run time.
+it's checked as the game runs. So are indexes and arithmetic. A check that failed would be a panic,
+and the proofs don't rule those out. They describe the calls that return.
 
 ## What's only tested
-- How favor is earned and fades, and how much a root can pass.
-- That phosphorus is conserved over whole games, and that each ledger matches its fungus's sugar.
-- Light, growth, upkeep, the cost of new threads, voles, the rivals, the keys and the screen.
-
-Indexes and arithmetic that aren't proved safe are checked at run time.
+src/week.tests compares every week of whole games with a plain version of the rules. That covers the
+turns to mine and to buy, growth, dying back, autumn leaves and the deaths of trees. Other tests
+cover light and shade, seedlings, the cost of new threads, voles, withering, how the rivals play, who
+wins, the keys and the screen.

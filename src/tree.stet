@@ -180,7 +180,7 @@ pub fn Tree.remember(edit self, sales: [Sale]) {
   for sale in sales { @favor[sale.seller] += 10 * (10 - sale.price) }
 }
 
-// **A better bargain never loses favor.** Of two partners that stood level, one that gave the tree
+// **A better bargain wins favor.** Of two partners that stood level, one that gave the tree
 // as many units for less sugar comes out ahead.
 pub proof fn a_better_bargain_wins(favor: Size, sales: [Sale], cheap: Partner, dear: Partner) {
   require sold_by(sales, cheap) >= sold_by(sales, dear),
