@@ -54,8 +54,8 @@ Voles bite through shallow threads, so a loop is good insurance.
   account under the buyer's number. Once anything is sold, the shares of overhead add up to all of it.
   That no two trees have the same number, which account pays for new threads, the size of each
   share, and shade are only tested.
-- **Fair play.** A rival's moves change nothing but its own fungus. A mushroom comes up exactly when
-  it's autumn, a joined thread in the top row has none, and the fungus can pay.
+- **Fair play.** A rival's moves change nothing but its own fungus. A fungus can raise a mushroom
+  exactly when it's autumn, a joined thread in the top row has none, and it can pay.
 
 The proofs stop at the rules. That the keys make the right moves, and that the screen shows what
 happened, are only tested.
