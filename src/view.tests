@@ -249,3 +249,16 @@ test "no keys or window size break the screen, or the player's ledger" (
 test "a seller with nothing in store is marked, so that its low price doesn't seem passed over" {
   expect screen_after("\t\r1").contains("You 1 ran out")
 }
+
+test "a seedling isn't shown to have bought what the tree before it did" {
+  var game = Game {}
+  game.app.world.fungi[player].purse.phosphorus = 5
+  _ = game.type_keys("\t\t\r")
+  plot = game.app.world.root_owner(game.app.cursor) else panic("Tab goes to a root")
+  game.app.world.trees[plot].hungry_weeks = 99
+
+  screen = game.type_keys(".")
+  expect screen.contains("has died in the shade") and screen.contains(" +9  Phosphorus")
+  expect not screen.contains("+8")
+  expect screen.contains("You 4 sold 0")
+}
