@@ -262,3 +262,71 @@ test "a seedling isn't shown to have bought what the tree before it did" {
   expect not screen.contains("+8")
   expect screen.contains("You 4 sold 0")
 }
+
+// The wood in any week, with every fungus at every root.
+data Crowd {
+  seed: u32,
+  week: u8,
+  heights: [u8; tree.plot_count],
+  is_dying: [Bool; tree.plot_count],
+  prices: [Price; tree.partner_count],
+  stores: [u8; tree.partner_count],
+}
+
+fn Crowd.game(self) -> Game {
+  var game = Game { app: App { ..App.new(@seed), page: :wood } }
+  edit world = game.app.world
+  world.week = @week
+  for plot, edit one in world.trees {
+    one.height = 1 + @heights[plot] % one.species.max_height
+    if @is_dying[plot] { one.hungry_weeks = 99 }
+  }
+
+  for who, edit one in world.fungi {
+    one.network.add(grid.all.filter(cell => grid.row(cell) <= 6 and not world.soil.stones[cell]))
+    one.asks = [some(@prices[who]); grid.cell_count]
+    one.purse.phosphorus = @stores[who] % 41
+  }
+
+  game
+}
+
+// The number after a + that's in the sky just right of a trunk, at 80 by 24.
+fn paid_over(screen: Str, trunk: grid.Column) -> Int {
+  for line in screen.lines()[1..9] {
+    label = line.pad_end(80).char_list()[2 * trunk + 1..].map(char => "{char}").join("")
+    rest = label.strip_prefix("+") else continue
+    return rest[..rest.skip(0, ascii_set("0123456789"))].to_int() else panic("a + has a number")
+  }
+
+  0
+}
+
+// The units that each fungus is said to have sold to the tree under the cursor, at 80 by 24.
+fn sold_by_name(screen: Str) -> List<(Text, Int)> {
+  screen.lines()[21].split_text("  ").filter_map(part => {
+    [name, _, outcome, units] = part.trim().trim_prefix("♥").words().list() else return none
+    if not world.names.has(name) { return none }
+    (Text(name), if outcome == "sold" { units.to_int() else panic("sold has a number") } else { 0 })
+  })
+}
+
+test "what each tree is shown to have bought and paid is what the ledgers say" (crowd: Crowd) {
+  var game = crowd.game()
+  _ = game.type_keys(".")
+
+  // The ledgers began this week empty.
+  for buyer in copy game.app.world.trees {
+    accounts = game.app.world.fungi.map(one => copy one.ledger.accounts.get(buyer.number))
+    game.app.cursor = buyer.roots()[0]
+    screen = game.type_keys("")
+    expect paid_over(screen, buyer.trunk()) == (accounts[player]?.earned else 0)
+
+    sellers = tree.partners.filter(who => {
+      buyer.roots().any(root => game.app.world.fungi[who].network.is_joined(root))
+    })
+
+    expect sold_by_name(screen)
+      == sellers.map(who => (Text(world.names[who]), Int(accounts[who]?.units else 0)))
+  }
+}
