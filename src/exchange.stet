@@ -83,6 +83,8 @@ pub fn trade(edit tree: Tree, season: Season, edit fungi: Fungi) -> List<Sale> {
       and (old fungi)[sale.seller].asks[sale.root] == sale.price
   }
 
+  claim every sale in result { sale.buyer == old tree.number }
+
   // The tree takes no more than it wants in this season, and pays no more than its limit.
   claim result.size <= (old tree).demand(season).units
   claim every sale in result { sale.price <= (old tree).species.limit }

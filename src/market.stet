@@ -12,11 +12,12 @@ pub data Purse { sugar: Size = 0, phosphorus: Size = 0 }
 // pass, and `favor` is how well the tree thinks of the seller.
 pub data Offer { seller: Size, root: Cell, price: Price, units: Size, favor: Size = 0 }
 
-// A tree wants `units`, and won't pay more than `limit` for one.
-pub data Demand { units: Size, limit: Price }
+// The tree whose number is `buyer` wants `units`, and won't pay more than `limit` for one.
+pub data Demand { buyer: Size, units: Size, limit: Price }
 
-// One unit of phosphorus that changed hands. `offer` is a position in the list of offers.
-pub data Sale { offer: Size, seller: Size, root: Cell, price: Price }
+// One unit of phosphorus that changed hands. `offer` is a position in the list of offers. `buyer`
+// is the tree's number, which `root` can't tell, since a seedling takes over the old tree's cells.
+pub data Sale { offer: Size, buyer: Size, seller: Size, root: Cell, price: Price }
 
 // Whether an offer has more to sell, after `sold` units.
 spec fn remains(offer: Offer, sold: Int, sellers: [Purse]) -> Bool {
@@ -100,6 +101,7 @@ pub fn buy(
   claim result.size <= demand.units
   claim every sale in result {
     sale.offer < offers.size
+      and sale.buyer == demand.buyer
       and sale.seller == offers[sale.offer].seller
       and sale.root == offers[sale.offer].root
       and sale.price == offers[sale.offer].price
@@ -158,7 +160,13 @@ pub fn buy(
     sellers[offer.seller].phosphorus -= 1
     buyer.phosphorus += 1
     sold[best] += 1
-    sales.push(Sale { offer: best, seller: offer.seller, root: offer.root, price: offer.price })
+    sales.push(Sale {
+      offer: best,
+      buyer: demand.buyer,
+      seller: offer.seller,
+      root: offer.root,
+      price: offer.price,
+    })
   }
 
   sales

@@ -3,7 +3,7 @@ const stocked = [Purse { phosphorus: 50 }, Purse { phosphorus: 50 }]
 // Returns how many units each offer sells.
 fn sales(sugar: Size, wanted: Size, offers: [Offer], purses: [Purse] = stocked) -> List<Size> {
   var buyer = Purse { sugar }, sellers = copy purses
-  made = buy(edit buyer, Demand { units: wanted, limit: 7 }, offers, edit sellers)
+  made = buy(edit buyer, Demand { buyer: 1, units: wanted, limit: 7 }, offers, edit sellers)
   List.filled_by(offers.size, i => made.count(sale => sale.offer == i))
 }
 
@@ -35,7 +35,12 @@ test "a seller at two roots can't sell the same unit twice" {
 
 test "sugar and phosphorus change hands" {
   var buyer = Purse { sugar: 20 }, sellers = stocked
-  _ = buy(edit buyer, Demand { units: 4, limit: 9 }, [offer(0, 5), offer(1, 2)], edit sellers)
+  _ = buy(
+    edit buyer,
+    Demand { buyer: 1, units: 4, limit: 9 },
+    [offer(0, 5), offer(1, 2)],
+    edit sellers,
+  )
   expect buyer == Purse { sugar: 9, phosphorus: 4 }
   expect sellers == [Purse { sugar: 5, phosphorus: 49 }, Purse { sugar: 6, phosphorus: 47 }]
 }

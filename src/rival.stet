@@ -54,7 +54,7 @@ fn bid(world: World, who: Partner, temper: Temper, tree: Tree, root: Cell) -> Pr
   me = world.fungi[who]
   limit = tree.species.limit
   asked = me.price_at(root) else return limit - 1
-  sold = world.sales.count(sale => sale.seller == who and sale.root == root)
+  sold = world.sales_between(who, tree).count(sale => sale.root == root)
   is_short = me.purse.phosphorus < low_stock
   is_contested =
     exchange.offers_to(tree, world.fungi).any(offer => offer.seller != who and offer.price <= asked)

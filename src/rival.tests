@@ -37,6 +37,13 @@ test "a rival asks more when it has a tree to itself, or little to sell" {
   expect next_bid(world, undercutter) == 7
 }
 
+test "a rival doesn't ask more of a seedling for what the old tree bought" {
+  var world = contest(none)
+  world.pass_week()
+  world.trees[3] = Tree { number: 8, species: :oak, plot: 3 }
+  expect next_bid(world, undercutter) == 5
+}
+
 test "a rival mends its way to a customer" {
   var world = contest(none)
   link = world.fungi[1].network.route(root)?.next else panic("the root is joined")

@@ -122,6 +122,7 @@ pub fn Tree.bask(edit self, light: Percent, season: Season) {
 }
 
 pub fn Tree.demand(self, season: Season) -> Demand {
+  claim result.buyer == @number
   claim result.limit == match @species {
     :birch => 5
     :hazel | :pine => 6
@@ -140,7 +141,7 @@ pub fn Tree.demand(self, season: Season) -> Demand {
     appetite
   }
 
-  Demand { units, limit: @species.limit }
+  Demand { buyer: @number, units, limit: @species.limit }
 }
 
 // The partner that has lately paid it best, if one has.

@@ -1,7 +1,7 @@
 fn oak(plot: Plot, height: Size) -> Tree { Tree { number: 1, species: :oak, plot, height } }
 
 fn sold(seller: Partner, price: Price, units: Size) -> List<Sale> {
-  List.filled(units, Sale { offer: 0, seller, root: 0, price })
+  List.filled(units, Sale { offer: 0, buyer: 1, seller, root: 0, price })
 }
 
 test "a tall tree shades a short neighbor, which then makes less sugar" {

@@ -89,7 +89,8 @@ test "the header shows a week's income, with foraging and less upkeep" {
   me.network.add(List.filled_by(24, column => grid.at(column, 4)))
   expect game.type_keys("").contains("Sugar 80 -3 ")
 
-  game.app.world.sales = [0, 1].map(seller => Sale { offer: 0, seller, root: 0, price: 7 })
+  game.app.world.sales =
+    [0, 1].map(seller => Sale { offer: 0, buyer: 1, seller, root: 0, price: 7 })
   expect game.type_keys("").contains("Sugar 80 +4 ")
 }
 

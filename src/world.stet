@@ -99,6 +99,11 @@ pub fn World.root_owner(self, cell: Cell) -> Plot? {
   try @trees.find_where(tree => tree.roots().has(cell))
 }
 
+// What a fungus sold to this tree in the week that has just ended.
+pub fn World.sales_between(self, seller: Partner, tree: Tree) -> List<Sale> {
+  @sales.filter(sale => sale.seller == seller and sale.buyer == tree.number)
+}
+
 // Whether nothing has changed but one fungus. So its move can't touch a tree, the soil or a rival.
 pub spec fn is_own_move(world: World, before: World, who: Partner) -> Bool {
   identical(world, World { ..before, fungi: world.fungi }) and every other: Partner {

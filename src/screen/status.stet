@@ -93,7 +93,7 @@ fn bids_line(app: App, tree: Tree) -> List<Run> {
   for who in partners {
     prices = offers.filter(offer => offer.seller == who).map(offer => "{offer.price}")
     if prices.is_empty() { continue }
-    sold = app.world.sales.count(sale => sale.seller == who and tree.roots().has(sale.root))
+    sold = app.world.sales_between(who, tree).size
     heart = if tree.favorite() == who { "♥" } else { "" }
     has_run_out = sold == 0 and app.world.fungi[who].purse.phosphorus == 0
     outcome = if has_run_out { "ran out" } else { "sold {sold}" }
