@@ -331,3 +331,19 @@ test "what each tree is shown to have bought and paid is what the ledgers say" (
       == sellers.map(who => (Text(world.names[who]), Int(accounts[who]?.units else 0)))
   }
 }
+
+test "the last bid at a busy tree isn't cut off by the edge of the smallest window" {
+  crowd = Crowd {
+    seed: 1,
+    week: 0,
+    heights: [15; 7],
+    is_dying: [false; 7],
+    prices: [5, 5, 5],
+    stores: [0, 0, 0],
+  }
+
+  var game = crowd.game()
+  tall = game.app.world.trees.first_where(one => one.roots().size == 3) else panic("one is tall")
+  game.app.cursor = tall.roots()[0]
+  expect game.type_keys("x").contains("Amethyst 5/5/5 ran out")
+}
