@@ -347,3 +347,26 @@ test "the last bid at a busy tree isn't cut off by the edge of the smallest wind
   game.app.cursor = tall.roots()[0]
   expect game.type_keys("x").contains("Amethyst 5/5/5 ran out")
 }
+
+// The screen's lines in a window this wide, without their margins.
+fn Game.lines_in(edit self, columns: Size) -> List<Text> {
+  @session.resize((columns, 24))
+  @type_keys("").lines().map(line => Text(line.trim()))
+}
+
+// The picture is the same size up to 119 columns, so a window that wide only adds margins.
+test "the smallest window shows all that a wider one does" (crowd: Crowd, choices: List<u8>) {
+  // The longest lines are about the tree with the most roots, and sellers that have run out.
+  var game = Crowd { ..crowd, stores: each(crowd.stores, [0, 0, 0]) }.game()
+  edit busiest = game.app.world.trees.max_by(one => one.species.max_height) else panic("no trees")
+  busiest.height = busiest.species.max_height
+  game.app.cursor = busiest.roots()[0]
+  _ = game.type_keys("x")
+  expect game.lines_in(80) == game.lines_in(119)
+
+  keys = "\t\r.xmf5l?q".char_list()
+  for choice in choices.first_items(12) {
+    _ = game.type_keys("{keys[choice % keys.size]}")
+    expect game.lines_in(80) == game.lines_in(119)
+  }
+}
