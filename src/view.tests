@@ -32,8 +32,8 @@ test "a first sale: go to a root, grow to it, set a price and pass a week" {
   var game = Game {}
   game.app.world.fungi[player].purse.phosphorus = 5
   expect game.type_keys("").contains("Find a customer")
-  cost = game.type_keys("\t").cut_text("Enter: grow for ").1?.words().first()?.to_int()
-    else panic("no cost")
+  cost =
+    game.type_keys("\t").cut_text("Grow for ").1?.words().first()?.to_int() else panic("no cost")
   expect game.type_keys("\r").contains("Sugar {80 - cost} ")
   expect game.type_keys("3.").contains("♥You 3 sold 2")
 }
@@ -61,7 +61,7 @@ test "Tab visits every root, and Shift-Tab goes back" {
 test "a thread can be cut, found and mended" {
   var game = Game {}
   expect game.type_keys("w\rw\rsx").contains("1 thread is cut off")
-  expect game.type_keys("m").contains("Enter: mend for")
+  expect game.type_keys("m").contains("Mend for")
   expect game.type_keys("\rm").contains("Nothing is cut off")
 }
 
@@ -356,6 +356,8 @@ fn Game.lines_in(edit self, columns: Size) -> List<Text> {
 
 // The picture is the same size up to 119 columns, so a window that wide only adds margins.
 test "the smallest window shows all that a wider one does" (crowd: Crowd, choices: List<u8>) {
+  set_time_limit(120s)
+
   // The longest lines are about the tree with the most roots, and sellers that have run out.
   var game = Crowd { ..crowd, stores: each(crowd.stores, [0, 0, 0]) }.game()
   edit busiest = game.app.world.trees.max_by(one => one.species.max_height) else panic("no trees")

@@ -106,10 +106,10 @@ fn bids_line(app: App, tree: Tree) -> List<Run> {
 fn growth(app: App, plan: Plan?) -> List<Run> {
   some(route) = plan else return []
   if route.cells.is_empty() or app.world.is_over() { return [] }
-  verb = if app.me().network.has(app.cursor) { "mend" } else { "grow" }
+  verb = if app.me().network.has(app.cursor) { "Mend" } else { "Grow" }
   [
     run(
-      "Enter: {verb} for {route.cost}  ",
+      "{verb} for {route.cost}  ",
       if route.cost <= app.me().purse.sugar { good } else { bad },
       bold: true,
     ),
