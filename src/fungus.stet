@@ -182,6 +182,7 @@ pub fn Fungus.fruit(edit self, season: Season, near: Cell) {
   claim if succeeds {
     @purse.sugar == old @purse.sugar - (old self).mushroom_cost()
       and @score == old @score + 1
+      and @ledger.fruiting == old @ledger.fruiting + (old self).mushroom_cost()
       and @mushrooms.last() is some(column)
       and not (old @mushrooms).has(column)
       and @network.is_joined(grid.at(column, 0))

@@ -58,12 +58,18 @@ pub spec fn all_phosphorus(world: World) -> Int {
     + world.fungi.sum(one => one.purse.phosphorus)
 }
 
-// **The books balance.** Since `before`, no phosphorus has been made or lost, and each fungus's
-// sugar has changed by just what its ledger shows.
+// **The books balance.** Since `before`, no phosphorus has been made or lost, each fungus's sugar
+// has changed by just what its ledger shows, and its score only by mushrooms that it paid for.
 pub spec fn is_conserved(world: World, before: World) -> Bool {
   all_phosphorus(world) == all_phosphorus(before) and every who: Partner {
     world.fungi[who].unexplained() == before.fungi[who].unexplained()
+      and has_earned_score(world.fungi[who], before.fungi[who])
   }
+}
+
+// No point is ever lost, and each new one cost at least as much as the cheapest mushroom.
+spec fn has_earned_score(now: Fungus, before: Fungus) -> Bool {
+  0 <= 30 * (now.score - before.score) <= now.ledger.fruiting - before.ledger.fruiting
 }
 
 // Whether each plot has its own tree, at its own position in the list.
@@ -130,6 +136,13 @@ pub fn World.ask(edit self, who: Partner, root: Cell, price: Price?) {
 pub fn World.fruit(edit self, who: Partner, near: Cell) {
   claim is_conserved(self, old self)
   claim is_own_move(self, old self, who)
+
+  spec before = (old @fungi)[who]
+  claim succeeds
+    == ((old self).season() == :autumn
+      and not before.fruiting_sites().is_empty()
+      and before.purse.sugar >= 30 + 10 * before.mushrooms.size)
+  claim @fungi[who].score == before.score + if succeeds { 1 } else { 0 }
 
   @fungi[who].fruit(@season(), near)
 }
