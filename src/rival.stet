@@ -3,10 +3,10 @@
 import ./calendar
 import ./exchange
 import ./grid { Cell }
-import ./market { Price }
+import ./market { Price, paid_to }
 import ./soil { Survey }
 import ./tree { Partner, Tree, root_flow }
-import ./world { World, is_conserved, is_own_move, trees_have_paid }
+import ./world { World, is_conserved, is_own_move, player, trees_have_paid }
 
 // A rival doesn't like to ask less than `floor`, and considers a new thread once in `patience`
 // weeks.
@@ -28,6 +28,12 @@ const hard_times = 20
 pub fn play_week(edit world: World) {
   claim is_conserved(world, old world)
   claim trees_have_paid(world, old world)
+
+  // Nobody sets the player's prices or spends the player's sugar, apart from upkeep.
+  spec before = (old world).fungi[player]
+  claim world.fungi[player].asks == before.asks
+  claim world.fungi[player].purse.sugar
+    == max(before.purse.sugar + paid_to(world.sales, player) + 1 - before.upkeep(), 0)
 
   play(edit world, 1, undercutter)
   play(edit world, 2, haggler)

@@ -69,3 +69,22 @@ test "in a whole game the rivals thrive, no phosphorus is lost and their ledgers
   expect world.fungi[1].score >= 25 and world.fungi[2].score >= 25
   expect world.fungi[player].score == 0
 }
+
+test "a rival pays the full price of each thread and mushroom, and takes no phosphorus" {
+  var world = World.new(each(0..4))
+  while not world.is_over() {
+    for (who, temper) in [(Partner(1), undercutter), (Partner(2), haggler)] {
+      before = copy world.fungi[who]
+      play(edit world, who, temper)
+
+      now = world.fungi[who]
+      grown = grid.all.filter(cell => now.network.has(cell) and not before.network.has(cell))
+      raised = List.filled_by(now.score - before.score, n => before.mushrooms.size + n)
+      expect before.purse.sugar - now.purse.sugar
+        == grown.sum(cell => world.soil.hardness[cell]) + raised.sum(n => 30 + 10 * n)
+      expect now.purse.phosphorus == before.purse.phosphorus
+    }
+
+    world.pass_week()
+  }
+}

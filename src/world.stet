@@ -222,6 +222,7 @@ pub fn World.pass_week(edit self) {
   }
 
   claim trees_have_paid(self, old self)
+  claim every who: Partner { @fungi[who].asks == (old @fungi)[who].asks }
 
   @mine()
   @bask()
