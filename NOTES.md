@@ -5,6 +5,16 @@
   the cheapest phosphorus first. Which wins? Here price always does. Favor settles equal prices, and
   lets the favorite offer more at each root.
 - SPEC.md gives no goal and no end. Here the fungus that raises the most mushrooms in six years wins.
+- Should `q` ask first in a window that's too small? Here it quits at once, as that screen says, and
+  the game under way is lost.
+- Should the next mushroom's price always be shown in autumn? Here it's only a hint on the one line
+  of messages, so `f` often spends an amount that the player hasn't seen. A warning that threads are
+  cut off also holds that line until they're mended or gone, and hides news of deaths and of unpaid
+  upkeep. A second line would take a row from the picture.
+- Should shade count sugar that a customer had no room to save? Here it does, so the ledger
+  overstates what shade cost a tree whose savings were full.
+- Should a short store go to the best price? Here trees take turns to buy first, so a fungus's last
+  unit can sell for 1 while another tree would have paid 8.
 
 ## Rules that must always hold
 1. A tree never buys dearer phosphorus while cheaper is still on offer at its roots.
@@ -15,6 +25,7 @@
    what's still joined to it by any route carries on.
 6. Phosphorus is never made or lost. It only moves among soil, fungi and trees.
 7. My ledger accounts for every unit of my sugar.
+8. A point is scored only by paying for a mushroom, and is never lost.
 
 ## Other rules
 Trading
@@ -26,8 +37,7 @@ Trading
 - A birch pays up to 5, a hazel or a pine up to 6, and an oak up to 8. Only pines trade in winter.
 - A thread that reaches a root, even in passing, sells there at 4 until its price is changed. A price
   stays with its cell, through a cut or a new tree.
-- A fungus has one store for all its roots. Trees take turns to buy first, so a short store doesn't
-  go to the best price.
+- A fungus has one store for all its roots, and trees take turns to buy first.
 
 Threads
 - Threads of one fungus join where their cells share a side. Different fungi can share a cell, and
@@ -35,7 +45,8 @@ Threads
 - Growth is instant, goes around stones, costs more in deep or dark soil, and is all or nothing.
 - Each joined thread mines 1 unit a week from its cell, until the store holds 40.
 - Upkeep is 1 sugar a week for every 6 joined threads, and nothing for fewer than 12. While it can't
-  be paid, the farthest thread dies each week. A heart forages 1 sugar a week, and never dies.
+  be paid, the farthest thread dies each week, and what's unpaid isn't owed later. A heart forages 1
+  sugar a week, and never dies.
 - Threads that are cut off cost nothing, and wither at random. Mending reuses those that are left.
 - A vole bites any fungus's thread, stays in the top five rows, and leaves after two bites or 14 weeks.
 - An autumn's first mushroom costs 30, and each one after it 10 more. Each needs its own column.
@@ -44,13 +55,15 @@ Trees
 - A season is 12 weeks, and the game ends with the sixth autumn. Equal scores tie.
 - A tree grows only on phosphorus that it has bought, and adds a root at 6 m and at 14 m.
 - A tree saves at most 30 sugar, and 3 more for each meter.
-- A tree dies after 30 weeks with too little light, and a winter gale may fell a full-grown one. A
-  seedling that suits the light takes its place, or a hazel if none does.
+- A tree dies after 30 weeks in leaf with too little light, and each week with enough takes one off
+  that count. A winter gale may fell a full-grown tree. A seedling that suits the light takes a dead
+  tree's place, or a hazel if none does.
 - Autumn leaves and dead trees return their phosphorus to the top two rows of soil. Leaves take a
   twentieth of the tree's each week.
 
 The ledger and the screen
-- Each tree has its own account, so a seedling doesn't inherit the old tree's.
+- Each tree has its own account, so a seedling doesn't inherit the old tree's. Nor is it shown to
+  have bought or paid what the old tree did in its last week.
 - Threads grown with the cursor on a root are charged to that tree. Other threads and upkeep are
   overhead, which is shared by the units sold. Shade is shown, but isn't taken from the profit.
 - Time stands still on the ledger and the help, and while the window is too small.

@@ -54,8 +54,11 @@ Voles bite through shallow threads, so a loop is good insurance.
   account under the buyer's number. Once anything is sold, the shares of overhead add up to all of it.
   That no two trees have the same number, which account pays for new threads, the size of each
   share, and shade are only tested.
-- **Fair play.** A rival's moves change nothing but its own fungus. A fungus can raise a mushroom
-  exactly when it's autumn, a joined thread in the top row has none, and it can pay.
+- **Fair play.** A rival's moves change nothing but its own fungus. Passing a week leaves your prices
+  alone, and spends none of your sugar except on upkeep. A fungus can raise a mushroom exactly when
+  it's autumn, a joined thread in the top row has none, and it can pay. No score ever falls, and
+  each point has at least 30 sugar under mushrooms in that fungus's ledger.
+  That rivals pay the full price of their threads and mushrooms is only tested.
 
 The proofs stop at the rules. That the keys make the right moves, and that the screen shows what
 happened, are only tested.
