@@ -372,3 +372,32 @@ test "the smallest window shows all that a wider one does" (crowd: Crowd, choice
     expect game.lines_in(80) == game.lines_in(119)
   }
 }
+
+// A game that has just left its first page.
+fn Game.new(seed: u32) -> Game {
+  var game = Game { app: App.new(seed) }
+  _ = game.type_keys("\r")
+  game
+}
+
+test "a death is told while a thread is cut off" {
+  var game = Game.new(11)
+  screen = game.type_keys(".".repeat(42) + "ss\rwx.")
+  expect screen.contains("Winter 8, year 1")
+  expect screen.contains("Gale felled Hazel 2.") and screen.contains("1 thread cut off")
+}
+
+test "every tree that a gale fells in one week is named" {
+  var game = Game.new(133)
+  screen = game.type_keys(".".repeat(189))
+  expect screen.contains("Winter 10, year 4")
+  expect screen.contains("Gale felled Hazel 1, Birch 5, Birch 7.")
+}
+
+test "unpaid upkeep is told while a thread is cut off" {
+  var game = Game.new(3)
+  expect game.type_keys("wwww\rd\r" + "d".repeat(20) + "\rax").contains("for 24 threads")
+  screen = game.type_keys(".")
+  expect screen.contains("Sugar 0 ") and screen.contains("for 23 threads")
+  expect screen.contains("Unpaid upkeep cost a thread.") and screen.contains("1 thread cut off")
+}
