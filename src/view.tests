@@ -1,4 +1,5 @@
 // A Session runs the view with no terminal.
+import arrays
 import ./calendar
 import ./market { Sale }
 import ./rival
@@ -400,4 +401,154 @@ test "unpaid upkeep is told while a thread is cut off" {
   screen = game.type_keys(".")
   expect screen.contains("Sugar 0 ") and screen.contains("for 23 threads")
   expect screen.contains("Unpaid upkeep cost a thread.") and screen.contains("1 thread cut off")
+}
+
+// A window of 80 by 24 or larger.
+data Window { extra_columns: u8, extra_rows: u8 }
+
+fn Window.size(self) -> (Int, Int) { (80 + Int(@extra_columns), 24 + @extra_rows % 32) }
+
+// The line of news is just above the line of keys.
+fn news_line(screen: Str) -> Text {
+  lines = screen.lines()
+  keys = lines.find_where(line => line.contains("Tab root")) else panic("the wood shows its keys")
+  lines[keys - 1].trim()
+}
+
+fn number_before(line: Str, phrase: Str) -> Int? {
+  (before, some(_)) = line.cut_text(phrase) else return none
+  before.words().list().last_items(3).filter_map(word => word.to_int()).last()
+}
+
+type Cause = gale | shade
+
+// How the line says that a tree died, if it does.
+fn cause_told(line: Str, name: Str) -> Cause? {
+  sentence = try line.split('.').first_where(part => "{part.replace(",", "")} ".contains("{name} "))
+  if sentence.contains("felled") { return :gale }
+  if sentence.contains("died in the shade") or sentence.contains("Shade killed") { return :shade }
+  none
+}
+
+// Checks that a line names or counts each of a week's deaths, and gives both warnings if they
+// apply.
+fn check_bad_news(line: Str, dead: [Text], is_unpaid: Bool, cut_off: Size) {
+  named = dead.count(name => cause_told(line, name) is not none)
+  counted = number_before(line, " more died") else number_before(line, " dead") else 0
+  expect named + counted == dead.size
+  expect named > 0 or dead.is_empty()
+
+  if is_unpaid {
+    expect line.split('.').any(part => part.contains("upkeep") and part.contains("thread"))
+  }
+
+  expect (number_before(line, " cut off") else 0) == cut_off
+  if cut_off > 0 { expect line.contains(" m, ") and line.contains("Enter") }
+}
+
+// A death that's 0 weeks old was in the week just ended.
+data Death { species: tree.Species, cause: Cause, weeks_old: u8 }
+
+// Any mix of bad and lesser news.
+data Trouble {
+  deaths: [Death?; tree.plot_count],
+  first_number: u8,
+  is_unpaid: Bool,
+  cut_off: u16,
+  lesser: [u8; tree.plot_count],
+}
+
+fn Trouble.dead(self) -> List<(Text, Death)> {
+  var dead = List<(Text, Death)>()
+  for plot, entry in @deaths {
+    some(death) = entry else continue
+    name = Tree { number: 1 + @first_number % 90 + plot, species: death.species, plot }.name()
+    dead.push((name, Death { ..death, weeks_old: death.weeks_old % 4 }))
+  }
+
+  dead
+}
+
+fn Trouble.game(self) -> Game {
+  var game = Game {}
+  edit wood = game.app.world
+  wood.week = 30
+  for (name, death) in @dead() {
+    event: world.Event = if death.cause == :gale { :blown_down(name) } else { :starved(name) }
+    wood.news.push(world.News { week: 29 - death.weeks_old, event })
+  }
+
+  if @is_unpaid { wood.news.push(world.News { week: 29, event: :died_back }) }
+  lesser: List<world.Event> = [
+    :won_favor("Oak 99"),
+    :lost_favor("Oak 99"),
+    :starving("Oak 99"),
+    :bitten,
+  ]
+  for choice in @lesser {
+    wood.news.push(world.News { week: 29 - choice / 4 % 4, event: lesser[choice % 4] })
+  }
+
+  wood.news.sort_by(news => news.week)
+
+  // The heart is in row 4, so none of these touches it.
+  loose = grid.all.filter(cell => grid.row(cell) is not 3..=5 and not wood.soil.stones[cell])
+  wood.fungi[player].network.add(loose.first_items(@cut_off))
+  game
+}
+
+test "no mix of news hides a death, unpaid upkeep or a thread that's cut off" (
+  trouble: Trouble,
+  window: Window,
+) {
+  // Drawn values seldom fill the line, so every death is also tried in one week.
+  at_once = arrays.map(trouble.deaths, entry => entry.map(death => Death { ..death, weeks_old: 0 }))
+  tried = Trouble { ..trouble, deaths: each(trouble.deaths, at_once) }
+  var game = tried.game()
+  expect game.lines_in(80) == game.lines_in(119)
+
+  size = each((80, 24), window.size())
+  game.session.resize(size)
+  line = news_line(game.type_keys(""))
+  latest = tried.dead().filter(((_, death)) => death.weeks_old == 0).map(((name, _)) => name)
+  check_bad_news(line, latest, tried.is_unpaid, game.app.me().network.cut_off_cells().size)
+  if not tried.is_unpaid { expect not line.contains("upkeep") }
+
+  for (name, death) in tried.dead() {
+    if cause_told(line, name) is some(cause) {
+      expect cause == death.cause and death.weeks_old < 3
+      expect death.weeks_old == 0 or latest.all(other => cause_told(line, other) is not none)
+    } else if death.weeks_old < 3 {
+      // A name is left out only for want of room.
+      expect "{line} Shade killed Hazel 99.".size >= min(size.0 / 40, 5) * 40
+    }
+  }
+}
+
+// This goes by what became of the trees and the threads, and not by the wood's own list of news.
+test "every week of a careless player's game tells its bad news" {
+  set_time_limit(120s)
+
+  var game = Game.new(each(3, 11, 133))
+  var deaths = 0, unpaid_weeks = 0
+  for week in 0..calendar.total_weeks - 1 {
+    // It spends all that it can on threads to the right, and cuts one.
+    if week % 4 == 0 {
+      game.app.cursor = game.app.me().network.joined_cells().max_by(grid.column) else panic("none")
+      _ = game.type_keys(if week % 24 == 20 { "d\rd\rax" } else { "d\rd\rw\rs\rd\rd\r" })
+    }
+
+    before = copy game.app.world
+    line = news_line(game.type_keys("."))
+    (now, me) = (game.app.world, before.fungi[player])
+    dead = before.trees.filter(one => now.trees[one.plot].number != one.number)
+    income = now.sales.sum(sale => if sale.seller == player { sale.price } else { 0 })
+    is_unpaid = me.purse.sugar + income + 1 < me.upkeep()
+    cut_off = game.app.me().network.cut_off_cells().size
+    check_bad_news(line, dead.map(one => one.name()), is_unpaid, cut_off)
+    deaths += dead.size
+    if is_unpaid { unpaid_weeks += 1 }
+  }
+
+  expect deaths > 0 and unpaid_weeks > 0
 }
