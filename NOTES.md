@@ -8,9 +8,7 @@
 - Should `q` ask first in a window that's too small? Here it quits at once, as that screen says, and
   the game under way is lost.
 - Should the next mushroom's price always be shown in autumn? Here it's only a hint on the one line
-  of messages, so `f` often spends an amount that the player hasn't seen. A warning that threads are
-  cut off also holds that line until they're mended or gone, and hides news of deaths and of unpaid
-  upkeep. A second line would take a row from the picture.
+  of messages, so `f` often spends an amount that the player hasn't seen.
 - Should shade count sugar that a customer had no room to save? Here it does, so the ledger
   overstates what shade cost a tree whose savings were full.
 - Should a short store go to the best price? Here trees take turns to buy first, so a fungus's last
@@ -26,6 +24,8 @@
 6. Phosphorus is never made or lost. It only moves among soil, fungi and trees.
 7. My ledger accounts for every unit of my sugar.
 8. A point is scored only by paying for a mushroom, and is never lost.
+9. No death, unpaid upkeep or cut-off thread is hidden by other news, and nothing runs off the edge
+   of the window.
 
 ## Other rules
 Trading
@@ -66,6 +66,13 @@ The ledger and the screen
   have bought or paid what the old tree did in its last week.
 - Threads grown with the cursor on a root are charged to that tree. Other threads and upkeep are
   overhead, which is shared by the units sold. Shade is shown, but isn't taken from the profit.
+- The line of news shows all of these together: that upkeep went unpaid in the week just ended and
+  cost a thread, how many threads are cut off and the keys that mend them, and each tree that died
+  in that week, by name and cause. Its words get shorter to fit more names in the picture's width,
+  and any that still don't fit are counted.
+- News stays up for three weeks. An earlier week's death is shown if there's room beside those, and
+  lesser news and hints only if there's none of this. The reason that a key did nothing, the
+  question about leaving and the end of the game cover all news.
 - Time stands still on the ledger and the help, and while the window is too small.
 - `q` asks first once a week has passed, unless the game is over or the window is too small. After
   the end, `n` starts the wood with the next seed.

@@ -127,7 +127,8 @@ fn draw_wood(edit frame: Frame, app: App) {
   )
 
   [first, second] = status.inspection(app, plan)
-  for i, line in [first, second, [status.message(app)], key_line(app)] {
+  message = status.message(app, grid.columns * scale.width - 1)
+  for i, line in [first, second, [message], key_line(app)] {
     frame.put_row(left + 1, top + 1 + sky_rows + soil_rows + i, line)
   }
 }

@@ -552,3 +552,35 @@ test "every week of a careless player's game tells its bad news" {
 
   expect deaths > 0 and unpaid_weeks > 0
 }
+
+test "the fullest line still names a tree, and a wider picture names more" {
+  shaded = Death { species: :hazel, cause: :shade, weeks_old: 0 }
+  trouble = Trouble {
+    deaths: [some(shaded); 7],
+    first_number: 10,
+    is_unpaid: true,
+    cut_off: 123,
+    lesser: [0; 7],
+  }
+
+  var game = trouble.game()
+  expect news_line(game.type_keys(""))
+    == "Unpaid upkeep: -1 thread. 123 cut off: m, Enter. Shade killed Hazel 11. +6 dead"
+
+  game.session.resize((160, 24))
+  expect news_line(game.type_keys(""))
+    == "Unpaid upkeep cost a thread. 123 threads cut off: m, Enter mends. Shade killed "
+      + "Hazel 11, Hazel 12, Hazel 13, Hazel 14, Hazel 15, Hazel 16, Hazel 17."
+}
+
+test "a death stays up for three weeks, whatever lesser news follows it" {
+  var game = Game.new(133)
+  _ = game.type_keys(".".repeat(189))
+  for _ in 0..2 {
+    game.app.world.news.push(world.News { week: game.app.world.week, event: :bitten })
+    expect game.type_keys(".").contains("Hazel 1, Birch 5, Birch 7")
+  }
+
+  screen = game.type_keys(".")
+  expect screen.contains("A vole bit") and not screen.contains("Hazel 1")
+}

@@ -38,6 +38,11 @@ pub type Event =
 
 pub data News { week: Size, event: Event }
 
+// News of the week that has just ended is 0 weeks old.
+pub fn News.age(self, week: Size) -> Int { week - 1 - @week }
+
+pub fn News.is_death(self) -> Bool { @event is :starved(_) | :blown_down(_) }
+
 pub data World {
   rng: Rng,
   soil: Soil,

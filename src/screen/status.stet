@@ -6,7 +6,8 @@ import /src/exchange
 import /src/fungus { forage, max_phosphorus }
 import /src/soil { Plan }
 import /src/tree { Tree, partners }
-import /src/world { Event, names, player }
+import /src/world { Event, News, names, player }
+import ./bulletin
 import ./palette { Rgb, bad, faint, good, plain }
 
 // How many weeks a piece of news stays up.
@@ -116,23 +117,33 @@ fn growth(app: App, plan: Plan?) -> List<Run> {
   ]
 }
 
-// The one thing that the player most needs to hear.
-pub fn message(app: App) -> Run {
+// What the player most needs to hear, in `width` columns.
+pub fn message(app: App, width: Size) -> Run {
   if app.page == :leaving {
     return run("Leave this wood? The game isn't saved.", bad, bold: true)
   }
 
   if app.world.is_over() { return run("The game is over.") }
   if not app.complaint.is_empty() { return run(app.complaint, bad) }
-  recent = app.world.news.filter(news => news.week + news_weeks >= app.world.week)
+  week = app.world.week
+  recent = app.world.news.filter(news => news.age(week) < news_weeks)
+  urgent =
+    recent.filter(news => news.is_death() or (news.event == :died_back and news.age(week) == 0))
   cut_off = app.me().network.cut_off_cells().size
-  if cut_off > 0 {
-    return run(
+
+  // Bad news gets a full sentence if it comes alone, and otherwise shares the line.
+  match (urgent.size, cut_off) {
+    (0, 0) => lesser_message(app, recent)
+    (1, 0) => announcement(urgent[0].event)
+    (0, _) => run(
       "{cut_off.with_noun("thread is", "threads are")} cut off and withering. Press m, then Enter, to mend.",
       bad,
     )
+    else => run(bulletin.line(urgent, week, cut_off, width), bad)
   }
+}
 
+fn lesser_message(app: App, recent: [News]) -> Run {
   // Favor changes hands often, so it doesn't push other news aside.
   weighty = recent.last_where(news => news.event is not :won_favor(_) | :lost_favor(_))
   if (weighty else recent.last()) is some(news) {
@@ -150,7 +161,7 @@ fn announcement(event: Event) -> Run {
     :starving(name) => run("{name} is starving in the shade.", bad)
     :starved(name) => run("{name} has died in the shade. A seedling takes its place.", bad)
     :blown_down(name) => run("A gale has felled {name}, and light floods the gap.")
-    :died_back => run("You can't pay your upkeep, so your farthest threads are dying.", bad)
+    :died_back => run("Your upkeep went unpaid, and that cost you your farthest thread.", bad)
     :bitten => run("A vole bit through one of your threads.", bad)
   }
 }
