@@ -584,3 +584,29 @@ test "a death stays up for three weeks, whatever lesser news follows it" {
   screen = game.type_keys(".")
   expect screen.contains("A vole bit") and not screen.contains("Hazel 1")
 }
+
+// The price of a mushroom on the line of keys, if it has one.
+fn price_shown(screen: Str) -> Int? {
+  (_, some(rest)) = screen.cut_text("f fruit for ") else return none
+  rest.words().first()?.to_int()
+}
+
+test "the next mushroom's price is shown, and stays through bad news" {
+  var game = Game.new(3)
+  autumn = game.type_keys(".".repeat(24))
+  expect autumn.contains("Autumn 1,") and price_shown(autumn) == 30
+  expect game.type_keys("wwww\r").contains("Sugar 91 ")
+
+  fruited = game.type_keys("f")
+  expect fruited.contains("Sugar 61 ") and price_shown(fruited) == 40
+  cut = game.type_keys("ssx")
+  expect cut.contains("2 threads are cut off") and price_shown(cut) == 40
+}
+
+test "a mushroom's price is shown until autumn ends" {
+  var game = Game.new(3)
+  autumn = game.type_keys(".".repeat(35))
+  expect autumn.contains("Autumn 12,") and price_shown(autumn) == 30
+  winter = game.type_keys(".")
+  expect winter.contains("Winter 1,") and price_shown(winter) is none
+}
