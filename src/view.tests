@@ -610,3 +610,48 @@ test "a mushroom's price is shown until autumn ends" {
   winter = game.type_keys(".")
   expect winter.contains("Winter 1,") and price_shown(winter) is none
 }
+
+// The sugar that f takes from a player who can pay, and has threads to fruit from. It's none if f
+// raises nothing even then.
+fn sugar_taken_by_f(take app: App) -> Int? {
+  var game = Game { app }
+  edit wood = game.app.world
+  wood.fungi[player].network.add(grid.all.filter(cell => not wood.soil.stones[cell]))
+  wood.fungi[player].purse.sugar = 1000
+  _ = game.type_keys("f")
+  left = game.app.me().purse.sugar
+  if left < 1000 { 1000 - left } else { none }
+}
+
+test "the wood shows a price just when f can raise a mushroom, and it's what f takes" (
+  crowd: Crowd,
+  standing: u8,
+  window: Window,
+  choices: List<u8>,
+) {
+  set_time_limit(120s)
+
+  // Any week, and the weeks just before an autumn begins, an autumn ends and the game ends.
+  var game = crowd.game()
+  game.app.world.week = each(Int(crowd.week), 23, 35, calendar.total_weeks - 1)
+  edit me = game.app.world.fungi[player]
+  (me.purse.sugar, me.mushrooms) = (500, List.filled_by(standing % 25, column => column))
+
+  // These are cut off, so there's always bad news.
+  me.network.add(
+    grid.all.filter(cell => grid.row(cell) == 10 and not game.app.world.soil.stones[cell])
+  )
+
+  // The first key always passes a week.
+  keys = "..ffwasd\t\rxm5lq".char_list()
+  for choice in [0] + choices.first_items(10) {
+    _ = game.type_keys("{keys[choice % keys.size]}")
+    taken = sugar_taken_by_f(game.app)
+    for size in [window.size(), (80, 24)] {
+      game.session.resize(size)
+      expect price_shown(game.type_keys("")) == taken
+    }
+
+    if game.session.has_quit() { return }
+  }
+}
