@@ -7,8 +7,6 @@
 - SPEC.md gives no goal and no end. Here the fungus that raises the most mushrooms in six years wins.
 - Should `q` ask first in a window that's too small? Here it quits at once, as that screen says, and
   the game under way is lost.
-- Should the next mushroom's price always be shown in autumn? Here it's only a hint on the one line
-  of messages, so `f` often spends an amount that the player hasn't seen.
 - Should shade count sugar that a customer had no room to save? Here it does, so the ledger
   overstates what shade cost a tree whose savings were full.
 - Should a short store go to the best price? Here trees take turns to buy first, so a fungus's last
@@ -26,6 +24,7 @@
 8. A point is scored only by paying for a mushroom, and is never lost.
 9. No death, unpaid upkeep or cut-off thread is hidden by other news, and nothing runs off the edge
    of the window.
+10. The price shown for a mushroom is what `f` takes.
 
 ## Other rules
 Trading
@@ -73,6 +72,8 @@ The ledger and the screen
 - News stays up for three weeks. An earlier week's death is shown if there's room beside those, and
   lesser news and hints only if there's none of this. The reason that a key did nothing, the
   question about leaving and the end of the game cover all news.
+- All through autumn, the wood shows the next mushroom's price beside `f` on the line of keys, except
+  while it asks about leaving. There's none in other seasons, or once the game is over.
 - Time stands still on the ledger and the help, and while the window is too small.
 - `q` asks first once a week has passed, unless the game is over or the window is too small. After
   the end, `n` starts the wood with the next seed.

@@ -146,7 +146,9 @@ fn key_line(app: App) -> List<Run> {
   var runs = List<Run>()
   for entry in key_help(app.page, app.world.is_over()).split(',') {
     (key, some(action)) = entry.trim().cut(' ') else panic("each entry is a key and an action")
-    runs += [run(key, bold: true), run(" {action}  ", palette.faint)]
+    runs += [run(key, bold: true), run(" {action}", palette.faint)]
+    if key == "f" and app.world.season() == :autumn { runs.push(status.mushroom_price(app)) }
+    runs.push(run("  "))
   }
 
   runs

@@ -655,3 +655,11 @@ test "the wood shows a price just when f can raise a mushroom, and it's what f t
     if game.session.has_quit() { return }
   }
 }
+
+test "the dearest mushroom's price leaves room for all the keys" {
+  var game = Game {}
+  game.app.world.week = 24
+  game.app.world.fungi[player].mushrooms = List.filled_by(grid.columns - 1, column => column)
+  expect game.lines_in(80).last()
+    == "Tab root  Enter grow  1-9 price  f fruit for 420  Space pause  l ledger  ? help"
+}

@@ -108,13 +108,17 @@ fn growth(app: App, plan: Plan?) -> List<Run> {
   some(route) = plan else return []
   if route.cells.is_empty() or app.world.is_over() { return [] }
   verb = if app.me().network.has(app.cursor) { "Mend" } else { "Grow" }
-  [
-    run(
-      "{verb} for {route.cost}  ",
-      if route.cost <= app.me().purse.sugar { good } else { bad },
-      bold: true,
-    ),
-  ]
+  [price_tag(app, "{verb} for {route.cost}  ", route.cost)]
+}
+
+// This goes beside the key that raises a mushroom, where no news can cover it.
+pub fn mushroom_price(app: App) -> Run {
+  cost = app.me().mushroom_cost()
+  price_tag(app, " for {cost}", cost)
+}
+
+fn price_tag(app: App, text: Str, cost: Size) -> Run {
+  run(text, if cost <= app.me().purse.sugar { good } else { bad }, bold: true)
 }
 
 // What the player most needs to hear, in `width` columns.
