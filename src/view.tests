@@ -216,16 +216,40 @@ test "q asks before it ends a game that's under way" {
   expect game.session.has_quit()
 }
 
-test "q doesn't ask once the game is over, or in a window that's too small to ask in" {
-  var finished = Game {}, small = Game {}
-  _ = finished.finish(0)
-  _ = finished.type_keys("q")
-  expect finished.session.has_quit()
+test "q doesn't ask before a week has passed, or once the game is over, in any window" {
+  var game = Game.new(3)
+  if each(false, true) { _ = game.finish(0) }
+  game.session.resize(each((80, 24), (1, 1)))
+  _ = game.type_keys("q")
+  expect game.session.has_quit()
+}
 
-  _ = small.type_keys(".")
-  small.session.resize((40, 10))
-  _ = small.type_keys("q")
-  expect small.session.has_quit()
+test "q asks in a window that's too small, and the question outlasts a change of size" {
+  var game = Game.new(3)
+  _ = game.type_keys(".")
+  game.session.resize((60, 20))
+  expect game.type_keys("q").contains("Leave this wood?") and not game.session.has_quit()
+  _ = game.type_keys(".")
+  game.session.resize((80, 24))
+  screen = game.type_keys("")
+  expect screen.contains("Spring 2,") and not screen.contains("Leave this wood?")
+
+  game.session.resize((60, 20))
+  _ = game.type_keys("q")
+  game.session.resize((80, 24))
+  expect game.type_keys("").contains("Leave this wood?") and not game.session.has_quit()
+  _ = game.type_keys("y")
+  expect game.session.has_quit()
+}
+
+test "y is needed even where the question can't be shown" {
+  var game = Game.new(3)
+  _ = game.type_keys(".")
+  game.session.resize(each((1, 1), (0, 0)))
+  _ = game.type_keys("q")
+  expect not game.session.has_quit()
+  _ = game.type_keys("y")
+  expect game.session.has_quit()
 }
 
 type Step = key(u8) | weeks(u8) | resize(columns: u8, rows: u8)
