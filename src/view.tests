@@ -252,6 +252,50 @@ test "y is needed even where the question can't be shown" {
   expect game.session.has_quit()
 }
 
+type Move = key(u8) | window(u8) | last_week
+
+test "in any window, a game under way ends only at q and then y" (moves: List<Move>) {
+  set_time_limit(120s)
+
+  keys = "qqqyy..nl?w \r".char_list()
+  windows = [(60, 20), (80, 24), (1, 1), (79, 24), (80, 23), (130, 45)]
+  var game = Game {}, size = each((60, 20), (80, 24)), is_asking = false
+  _ = game.type_keys(each(".", ""))
+  game.session.resize(size)
+  for move in moves.first_items(30) {
+    var should_quit = false
+    match move {
+      :window(choice) => {
+        size = windows[choice % windows.size]
+        game.session.resize(size)
+      }
+      :last_week => if not is_asking and not game.app.world.is_over() {
+        game.app.world.week = calendar.total_weeks - 1
+      }
+      :key(choice) => {
+        (key, before) = (keys[choice % keys.size], copy game.app)
+        _ = game.type_keys("{key}")
+
+        // Neither an answer nor a key in a small window is also a move.
+        if is_asking or size.0 < 80 or size.1 < 24 {
+          now = game.app
+          expect now.world.week == before.world.week and now.world.fungi == before.world.fungi
+          expect now.cursor == before.cursor and now.is_paused == before.is_paused
+        }
+
+        is_under_way = 0 < before.world.week < calendar.total_weeks
+        should_quit = if is_asking { key == 'y' } else { key == 'q' and not is_under_way }
+        is_asking = not is_asking and key == 'q'
+      }
+    }
+
+    screen = game.type_keys("")
+    expect game.session.has_quit() == should_quit
+    if should_quit { return }
+    if size != (1, 1) { expect screen.contains("Leave this wood?") == is_asking }
+  }
+}
+
 type Step = key(u8) | weeks(u8) | resize(columns: u8, rows: u8)
 
 test "no keys or window size break the screen, or the player's ledger" (
