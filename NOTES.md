@@ -5,8 +5,6 @@
   the cheapest phosphorus first. Which wins? Here price always does. Favor settles equal prices, and
   lets the favorite offer more at each root.
 - SPEC.md gives no goal and no end. Here the fungus that raises the most mushrooms in six years wins.
-- Should `q` ask first in a window that's too small? Here it quits at once, as that screen says, and
-  the game under way is lost.
 - Should shade count sugar that a customer had no room to save? Here it does, so the ledger
   overstates what shade cost a tree whose savings were full.
 - Should a short store go to the best price? Here trees take turns to buy first, so a fungus's last
@@ -75,5 +73,8 @@ The ledger and the screen
 - All through autumn, the wood shows the next mushroom's price beside `f` on the line of keys, except
   while it asks about leaving. There's none in other seasons, or once the game is over.
 - Time stands still on the ledger and the help, and while the window is too small.
-- `q` asks first once a week has passed, unless the game is over or the window is too small. After
-  the end, `n` starts the wood with the next seed.
+- In a window of any size, `q` asks first once a week has passed, unless the game is over. Then `y`
+  quits, even if there's no room to show the question, and any other key only keeps the game. The
+  question stays open through a change of size, and through keys with Ctrl. Ctrl-C quits at once.
+- In a full window, `q` leaves the ledger or the help for the wood. In a small one, the page stays.
+- After the end, `n` starts the wood with the next seed.

@@ -14,13 +14,14 @@ pub table Pace | title: Str | ticks_per_week: Size {
   fast         | "▶▶"       | 5
 }
 
-pub type Page = wood | ledger | help | leaving
+pub type Page = wood | ledger | help
 
 pub data App {
   seed: u32,
   world: World,
   cursor: Cell,
   page: Page = :help,
+  is_leaving: Bool = false,  // whether it's asking about leaving
   ledger_scroll: Size = 0,
   is_paused: Bool = true,
   pace: Pace = :slow,
@@ -50,8 +51,10 @@ pub fn App.next_week(edit self) {
   if @world.is_over() { @open(:ledger) }
 }
 
-// Time stands still on every page but the wood.
-pub fn App.is_running(self) -> Bool { @page == :wood and not @is_paused and not @world.is_over() }
+// Time stands still on every page but the wood, and while it asks about leaving.
+pub fn App.is_running(self) -> Bool {
+  @page == :wood and not (@is_leaving or @is_paused or @world.is_over())
+}
 
 pub fn App.open(edit self, page: Page) { (@page, @ledger_scroll) = (page, 0) }
 

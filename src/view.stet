@@ -19,27 +19,35 @@ const text_rows = 5
 // This runs again after every key or timer, so the state changes only inside a handler.
 pub fn show(edit app: App) {
   ui.with_size((columns, rows) => {
-    if columns < min_columns or rows < min_rows {
-      ui.text(
-        "The wood needs a window of {min_columns} by {min_rows}, and will wait. Press q to quit."
-      )
-      if ui.is_pressed(:char('q')) { ui.quit() }
+    has_room = columns >= min_columns and rows >= min_rows
+    ui.intercept_keys(event => event is :key(key, mods) and press(edit app, key, mods, has_room))
+    if not has_room {
+      ui.text(small_window_message(app))
       return
     }
 
-    ui.intercept_keys(event => event is :key(key, mods) and press(edit app, key, mods))
     if app.is_running() and ui.every("tick", tick_time) { app.tick() }
     ui.canvas((edit frame) => draw(edit frame, app))
   })
 }
 
-// Returns false for a key that's left to the library, such as Ctrl-C.
-fn press(edit app: App, key: Key, mods: Mods) -> Bool {
+fn small_window_message(app: App) -> Text {
+  if app.is_leaving {
+    return "{status.leaving_question} Press y to quit, or n to keep it."
+  }
+
+  "The wood needs a window of {min_columns} by {min_rows}, and will wait. Press q to quit."
+}
+
+// Returns false for a key that's left to the library, such as Ctrl-C. In a window that's too small,
+// a key can only quit, ask about leaving or answer.
+fn press(edit app: App, key: Key, mods: Mods, has_room: Bool) -> Bool {
   if mods.has_ctrl { return false }
-  app.complaint.clear()
+  if has_room { app.complaint.clear() }
   match app.page {
-    :leaving => if key == :char('y') { ui.quit() } else { app.open(:wood) }
-    _ if key == :char('q') => if app.has_game_to_lose() { app.open(:leaving) } else { ui.quit() }
+    _ if app.is_leaving => if key == :char('y') { ui.quit() } else { app.is_leaving = false }
+    _ if key == :char('q') => leave_or_ask(edit app, has_room)
+    _ if not has_room => {}
     _ if app.world.is_over() and key == :char('n') => app.start_next_game()
     :wood => press_in_wood(edit app, key, mods)
     :ledger => press_in_ledger(edit app, key)
@@ -47,6 +55,14 @@ fn press(edit app: App, key: Key, mods: Mods) -> Bool {
   }
 
   true
+}
+
+// A full window goes to the wood to ask, and stays there. A small one keeps its page, so that the
+// game is as it was when the window is restored.
+fn leave_or_ask(edit app: App, has_room: Bool) {
+  if not app.has_game_to_lose() { return ui.quit() }
+  app.is_leaving = true
+  if has_room { app.open(:wood) }
 }
 
 fn press_in_ledger(edit app: App, key: Key) {
@@ -92,7 +108,8 @@ fn draw(edit frame: Frame, app: App) {
   if frame.columns < min_columns or frame.rows < min_rows { return }
 
   match app.page {
-    :wood | :leaving => draw_wood(edit frame, app)
+    _ if app.is_leaving => draw_wood(edit frame, app)
+    :wood => draw_wood(edit frame, app)
     :ledger => draw_page(edit frame, app, pages.ledger(app.world, app.ledger_scroll))
     :help => draw_page(edit frame, app, pages.help(app.seed))
   }
@@ -134,17 +151,22 @@ fn draw_wood(edit frame: Frame, app: App) {
 }
 
 table key_help(page: Page, is_over: Bool) -> Str {
-  :wood    | false => "Tab root, Enter grow, 1-9 price, f fruit, Space pause, l ledger, ? help"
-  :wood    | true  => "Tab root, l ledger, n new wood, q quit"
-  :ledger  | false => "↑↓ scroll, l back, q quit"
-  :ledger  | true  => "↑↓ scroll, l see the wood, n new wood, q quit"
-  :help    | _     => "Enter go to the wood, q quit"
-  :leaving | _     => "y quit, n keep playing"
+  :wood   | false => "Tab root, Enter grow, 1-9 price, f fruit, Space pause, l ledger, ? help"
+  :wood   | true  => "Tab root, l ledger, n new wood, q quit"
+  :ledger | false => "↑↓ scroll, l back, q quit"
+  :ledger | true  => "↑↓ scroll, l see the wood, n new wood, q quit"
+  :help   | _     => "Enter go to the wood, q quit"
 }
 
 fn key_line(app: App) -> List<Run> {
+  help = if app.is_leaving {
+    "y quit, n keep playing"
+  } else {
+    key_help(app.page, app.world.is_over())
+  }
+
   var runs = List<Run>()
-  for entry in key_help(app.page, app.world.is_over()).split(',') {
+  for entry in help.split(',') {
     (key, some(action)) = entry.trim().cut(' ') else panic("each entry is a key and an action")
     runs += [run(key, bold: true), run(" {action}", palette.faint)]
     if key == "f" and app.world.season() == :autumn { runs.push(status.mushroom_price(app)) }

@@ -252,6 +252,29 @@ test "y is needed even where the question can't be shown" {
   expect game.session.has_quit()
 }
 
+test "keeping the game in a small window leaves the screen as it was" {
+  var game = Game.new(3)
+  before = game.type_keys(". " + each("f", "l", "?"))
+  game.session.resize((60, 20))
+  _ = game.type_keys("q" + each("n", "q", "l", " ", "\x1b"))
+  game.session.resize((80, 24))
+  expect game.type_keys("") == before and not game.session.has_quit()
+}
+
+test "a full window asks about leaving in the wood, whichever page was open" {
+  var game = Game.new(3)
+  wood = game.type_keys(".")
+  _ = game.type_keys(each("l", "?"))
+  game.session.resize(each((80, 24), (60, 20)))
+  _ = game.type_keys("q")
+  game.session.resize((80, 24))
+  expect game.type_keys("").contains("Leave this wood?")
+  expect game.type_keys("").contains("y quit  n keep playing")
+
+  // If it was asked there, the wood is where the game goes on.
+  expect game.type_keys("nqn") == wood
+}
+
 type Move = key(u8) | window(u8) | last_week
 
 test "in any window, a game under way ends only at q and then y" (moves: List<Move>) {

@@ -13,6 +13,8 @@ import ./palette { Rgb, bad, faint, good, plain }
 // How many weeks a piece of news stays up.
 const news_weeks = 3
 
+pub const leaving_question = "Leave this wood? The game isn't saved."
+
 pub fn run(text: Str, rgb: Rgb = plain, bold: Bool = false) -> Run {
   Run { text, style: palette.ink(rgb, bold: bold) }
 }
@@ -123,10 +125,7 @@ fn price_tag(app: App, text: Str, cost: Size) -> Run {
 
 // What the player most needs to hear, in `width` columns.
 pub fn message(app: App, width: Size) -> Run {
-  if app.page == :leaving {
-    return run("Leave this wood? The game isn't saved.", bad, bold: true)
-  }
-
+  if app.is_leaving { return run(leaving_question, bad, bold: true) }
   if app.world.is_over() { return run("The game is over.") }
   if not app.complaint.is_empty() { return run(app.complaint, bad) }
   week = app.world.week
