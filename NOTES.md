@@ -1,14 +1,7 @@
 # Notes
 
 ## Open questions
-- SPEC.md says both that a tree favors the partner that has lately paid it best, and that it buys
-  the cheapest phosphorus first. Which wins? Here price always does. Favor settles equal prices, and
-  lets the favorite offer more at each root.
-- SPEC.md gives no goal and no end. Here the fungus that raises the most mushrooms in six years wins.
-- Should shade count sugar that a customer had no room to save? Here it does, so the ledger
-  overstates what shade cost a tree whose savings were full.
-- Should a short store go to the best price? Here trees take turns to buy first, so a fungus's last
-  unit can sell for 1 while another tree would have paid 8.
+None.
 
 ## Rules that must always hold
 1. A tree never buys dearer phosphorus while cheaper is still on offer at its roots.
@@ -26,6 +19,7 @@
 
 ## Other rules
 Trading
+- Price always wins. Favor settles equal prices, and lets the favorite offer more at each root.
 - Each root passes 2 units a week from each fungus, or 3 from the tree's favorite.
 - Each unit sold earns more favor the lower its price, from 10 at a price of 9 to 90 at a price of 1.
   Favor fades by an eighth each week that the tree is in leaf. If two fungi tie for the most, the
@@ -34,7 +28,8 @@ Trading
 - A birch pays up to 5, a hazel or a pine up to 6, and an oak up to 8. Only pines trade in winter.
 - A thread that reaches a root, even in passing, sells there at 4 until its price is changed. A price
   stays with its cell, through a cut or a new tree.
-- A fungus has one store for all its roots, and trees take turns to buy first.
+- A fungus has one store for all its roots, and trees take turns to buy first. So a short store goes
+  to the trees in turn, and not to the best price.
 
 Threads
 - Threads of one fungus join where their cells share a side. Different fungi can share a cell, and
@@ -49,7 +44,8 @@ Threads
 - An autumn's first mushroom costs 30, and each one after it 10 more. Each needs its own column.
 
 Trees
-- A season is 12 weeks, and the game ends with the sixth autumn. Equal scores tie.
+- A season is 12 weeks, and the game ends with the sixth autumn. The most mushrooms in those six
+  years wins, and equal scores tie.
 - A tree grows only on phosphorus that it has bought, and adds a root at 6 m and at 14 m.
 - A tree saves at most 30 sugar, and 3 more for each meter.
 - A tree dies after 30 weeks in leaf with too little light, and each week with enough takes one off
@@ -63,6 +59,7 @@ The ledger and the screen
   have bought or paid what the old tree did in its last week.
 - Threads grown with the cursor on a root are charged to that tree. Other threads and upkeep are
   overhead, which is shared by the units sold. Shade is shown, but isn't taken from the profit.
+- Shade counts the sugar that a customer was kept from making, whether or not it had room to save it.
 - The line of news shows all of these together: that upkeep went unpaid in the week just ended and
   cost a thread, how many threads are cut off and the keys that mend them, and each tree that died
   in that week, by name and cause. Its words get shorter to fit more names in the picture's width,

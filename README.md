@@ -9,7 +9,7 @@ game takes about ten minutes, and you can pause it or play a week at a time.
     tmp/main --seed 3    # the same wood every time
 
 It needs a window of at least 80 by 24, and the picture grows with a larger one. The first page
-explains the symbols. Games aren't saved.
+explains the symbols. Games aren't saved, so `q` asks before it ends one that's under way.
 
 | Key | What it does |
 |-|-|
@@ -17,7 +17,7 @@ explains the symbols. Games aren't saved.
 | Tab, Shift-Tab | Go to the next or the previous root |
 | Enter | Grow the dotted threads to the cursor, or mend the way to it |
 | `1` to `9`, `+`, `-` | Set your price at a root. `0` stops selling there |
-| `f` | Raise a mushroom, in autumn, from a thread in the top row of soil |
+| `f` | Raise a mushroom, in autumn, from a thread in the top row of soil. The bottom line shows its price |
 | `x`, `m` | Cut your own thread, or go to one that's cut off |
 | Space, `.`, `>` | Run or pause, pass one week, or change speed |
 | `l`, `?`, `q` | Ledger, help, quit |
@@ -73,3 +73,7 @@ src/week.tests compares every week of whole games with a plain version of the ru
 turns to mine and to buy, growth, dying back, autumn leaves and the deaths of trees. Other tests
 cover light and shade, seedlings, the cost of new threads, voles, withering, how the rivals play, who
 wins, the keys and the screen.
+
+src/view.tests tries drawn mixes of news, keys and window sizes. It checks that other news hides no
+death, unpaid upkeep or cut-off thread, that the price shown for a mushroom is what `f` takes, and
+that `q` needs a `y` to end a game that's under way.
