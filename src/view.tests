@@ -1,5 +1,4 @@
 // A Session runs the view with no terminal.
-import arrays
 import ./calendar
 import ./market { Sale }
 import ./rival
@@ -593,7 +592,8 @@ test "no mix of news hides a death, unpaid upkeep or a thread that's cut off" (
   window: Window,
 ) {
   // Drawn values seldom fill the line, so every death is also tried in one week.
-  at_once = arrays.map(trouble.deaths, entry => entry.map(death => Death { ..death, weeks_old: 0 }))
+  var at_once = trouble.deaths
+  for edit entry in at_once { entry = entry.map(death => Death { ..death, weeks_old: 0 }) }
   tried = Trouble { ..trouble, deaths: each(trouble.deaths, at_once) }
   var game = tried.game()
   expect game.lines_in(80) == game.lines_in(119)
