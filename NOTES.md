@@ -4,7 +4,8 @@
 None.
 
 ## Rules that must always hold
-1. A tree never buys dearer phosphorus while cheaper is still on offer at its roots.
+1. A tree never buys dearer phosphorus while cheaper is still on offer to it at its roots. Units that
+   are set aside for another tree aren't on offer to it.
 2. At the same price, a tree buys first from the partner that has lately paid it best.
 3. Nobody spends sugar that they don't have, or sells phosphorus that they don't have.
 4. Every trade moves whole units, and what the buyer loses is what the seller gains.
@@ -16,6 +17,7 @@ None.
 9. No death, unpaid upkeep or cut-off thread is hidden by other news, and nothing runs off the edge
    of the window.
 10. The price shown for a mushroom is what `f` takes.
+11. No tree buys a unit that's set aside for another, and no more is set aside than my store holds.
 
 ## Other rules
 Trading
@@ -28,8 +30,36 @@ Trading
 - A birch pays up to 5, a hazel or a pine up to 6, and an oak up to 8. Only pines trade in winter.
 - A thread that reaches a root, even in passing, sells there at 4 until its price is changed. A price
   stays with its cell, through a cut or a new tree.
-- A fungus has one store for all its roots, and trees take turns to buy first. So a short store goes
-  to the trees in turn, and not to the best price.
+- A fungus has one store for all its roots, and trees take turns to buy first. So what isn't set
+  aside goes to the trees in turn, and not to the best price.
+
+Pledges
+- A pledge is how many units a week I keep for one tree, from 0 to 9. Rivals make none.
+- Each week, after mining and sunlight and before any tree buys, units of my store are set aside for
+  each pledged tree. It gets the least of its pledge, what it wants this season, what my usable roots
+  there can pass, and what its sugar would buy at my lowest usable price there. A root is usable if
+  it's joined, open, and priced within the tree's limit. With no usable root, it gets nothing.
+- A short store serves the trees in order of that lowest price, highest first, and equal prices from
+  left to right. Each gets its full amount, or what's left.
+- A tree is offered its own units and any that aren't set aside. A pledge doesn't bind it, and earns
+  no favor. What it doesn't buy is free for the trees after it that week, or else stays in my store.
+- A pledge lasts through winter, cuts and closed roots, and ends when its tree dies. The wood marks
+  each pledged tree.
+
+The market page
+- `c` opens it from the wood, on the tree whose root is under the cursor, or else on the first. `c` or
+  Escape returns, with the cursor where it was. The choice of tree and the pledge stop at their ends.
+- It shows the wood's top line and line of news, and each tree's name, height, sugar, wants, limit,
+  favorite and prices, my pledge, my units set aside for it and sold to it last week, and what it paid
+  me in the last 12 weeks. Those count weeks asleep too. A seedling has no pledge and no history.
+- My prices show at all of a tree's roots, with × for closed and brackets for not joined. A rival's
+  show where it's selling.
+- The line of news is fitted to 80 columns in any window. Its hints still name the wood's keys.
+- A digit sets my price at all of a tree's roots, joined or not, and at those it has yet to grow. `0`
+  closes them all. Like any price, those stay for a seedling.
+- `.` passes a week and stays on the page, unless that ends the game. `m` returns to the wood and
+  goes to a break, or says there that there's none.
+- Once the game is over, I can open the page, choose a tree and leave by `m`, but change nothing.
 
 Threads
 - Threads of one fungus join where their cells share a side. Different fungi can share a cell, and
@@ -69,9 +99,9 @@ The ledger and the screen
   question about leaving and the end of the game cover all news.
 - All through autumn, the wood shows the next mushroom's price beside `f` on the line of keys, except
   while it asks about leaving. There's none in other seasons, or once the game is over.
-- Time stands still on the ledger and the help, and while the window is too small.
+- Time stands still on the ledger, the market page and the help, and while the window is too small.
 - In a window of any size, `q` asks first once a week has passed, unless the game is over. Then `y`
   quits, even if there's no room to show the question, and any other key only keeps the game. The
   question stays open through a change of size, and through keys with Ctrl. Ctrl-C quits at once.
-- In a full window, `q` leaves the ledger or the help for the wood. In a small one, the page stays.
+- In a full window, `q` leaves any other page for the wood. In a small one, the page stays.
 - After the end, `n` starts the wood with the next seed.
