@@ -754,3 +754,23 @@ test "the dearest mushroom's price leaves room for all the keys" {
   expect game.lines_in(80).last()
     == "Tab root  Enter grow  1-9 price  f fruit for 420  Space pause  l ledger  ? help"
 }
+
+// Plays a whole game that grows, prices, mends and fruits, and returns how each fungus ends it.
+fn sugar_and_scores(seed: u32) -> List<(Int, Int)> {
+  var game = Game.new(seed)
+  _ = game.type_keys("wa\rdd\rwww\r")
+  for turn in 0..calendar.total_weeks / 6 {
+    _ = game.type_keys("\t\r{3 + turn % 4}sss\rm\rf" + ".".repeat(6))
+  }
+
+  game.app.world.fungi.map(one => (Int(one.purse.sugar), Int(one.score)))
+}
+
+// These endings were recorded before there was a market page.
+test "without c, a seed and its keys give the game that they always have" {
+  set_time_limit(120s)
+
+  expect sugar_and_scores(11) == [(367, 4), (136, 62), (9, 73)]
+  expect sugar_and_scores(28) == [(1034, 11), (104, 63), (0, 59)]
+  expect sugar_and_scores(99) == [(1047, 3), (153, 64), (46, 82)]
+}
