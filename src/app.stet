@@ -4,6 +4,7 @@ import ./grid { Cell }
 import ./market { Price }
 import ./rival
 import ./soil { Plan }
+import ./tree { Plot }
 import ./world { World, player }
 
 // A tick is one frame of animation.
@@ -14,7 +15,7 @@ pub table Pace | title: Str | ticks_per_week: Size {
   fast         | "▶▶"       | 5
 }
 
-pub type Page = wood | ledger | help
+pub type Page = wood | market | ledger | help
 
 pub data App {
   seed: u32,
@@ -23,6 +24,7 @@ pub data App {
   page: Page = :help,
   is_leaving: Bool = false,  // whether it's asking about leaving
   ledger_scroll: Size = 0,
+  chosen: Plot = 0,  // the tree that the market page's keys act on
   is_paused: Bool = true,
   pace: Pace = :slow,
   ticks: Size = 0,
@@ -57,6 +59,14 @@ pub fn App.is_running(self) -> Bool {
 }
 
 pub fn App.open(edit self, page: Page) { (@page, @ledger_scroll) = (page, 0) }
+
+pub fn App.open_market(edit self) {
+  @open(:market)
+  @chosen = @world.root_owner(@cursor) else 0
+}
+
+// Stops at the first tree and the last.
+pub fn App.choose_tree(edit self, step: Int) { @chosen = Plot.of(@chosen + step) else @chosen }
 
 // Stops where the last partnership is on the last of the `visible` rows.
 pub fn App.scroll_ledger(edit self, step: Int, visible: Size) {

@@ -5,6 +5,7 @@ import ./app { App, Page, tick_time }
 import ./grid
 import ./market { Price }
 import ./screen/canopy
+import ./screen/market_page
 import ./screen/pages
 import ./screen/palette
 import ./screen/status { run }
@@ -50,6 +51,7 @@ fn press(edit app: App, key: Key, mods: Mods, has_room: Bool) -> Bool {
     _ if not has_room => {}
     _ if app.world.is_over() and key == :char('n') => app.start_next_game()
     :wood => press_in_wood(edit app, key, mods)
+    :market => press_in_market(edit app, key)
     :ledger => press_in_ledger(edit app, key)
     :help => app.open(:wood)
   }
@@ -74,6 +76,21 @@ fn press_in_ledger(edit app: App, key: Key) {
   }
 }
 
+fn press_in_market(edit app: App, key: Key) {
+  match key {
+    :up | :char('w') => app.choose_tree(-1)
+    :down | :char('s') => app.choose_tree(1)
+    :char('c') | :escape => app.open(:wood)
+    :char('m') => {
+      app.open(:wood)
+      app.visit_break()
+    }
+    _ if app.world.is_over() => {}
+    :char('.') => app.next_week()
+    else => {}
+  }
+}
+
 // Once the game is over, the wood can be looked at but not changed.
 fn press_in_wood(edit app: App, key: Key, mods: Mods) {
   match key {
@@ -82,6 +99,7 @@ fn press_in_wood(edit app: App, key: Key, mods: Mods) {
     :up | :char('w') => app.move_cursor(0, -1)
     :down | :char('s') => app.move_cursor(0, 1)
     :tab => app.visit_root(not mods.has_shift)
+    :char('c') => app.open_market()
     :char('l') => app.open(:ledger)
     :char('?') => app.open(:help)
     _ if app.world.is_over() => {}
@@ -110,6 +128,7 @@ fn draw(edit frame: Frame, app: App) {
   match app.page {
     _ if app.is_leaving => draw_wood(edit frame, app)
     :wood => draw_wood(edit frame, app)
+    :market => draw_page(edit frame, app, market_lines(app))
     :ledger => draw_page(edit frame, app, pages.ledger(app.world, app.ledger_scroll))
     :help => draw_page(edit frame, app, pages.help(app.seed))
   }
@@ -118,7 +137,15 @@ fn draw(edit frame: Frame, app: App) {
 fn draw_page(edit frame: Frame, app: App, lines: [List<Run>]) {
   (left, top) = ((frame.columns - min_columns) / 2 + 1, (frame.rows - min_rows) / 2)
   for i, line in lines { frame.put_row(left, top + i, line) }
-  frame.put_row(left, top + min_rows - 1, key_line(app))
+  frame.put_row(left, top + min_rows - 1, key_line(app, min_columns - 1))
+}
+
+// The top line and the news are where the smallest wood has them.
+fn market_lines(app: App) -> List<List<Run>> {
+  var lines: List<List<Run>> = [status.header(app), []]
+  lines += market_page.lines(app.world, app.chosen)
+  lines.grow_to(min_rows - 2, [])
+  lines + [[status.message(app, min_columns - 1)]]
 }
 
 // The picture grows with the window, in whole cells, and is centered in it.
@@ -144,34 +171,39 @@ fn draw_wood(edit frame: Frame, app: App) {
   )
 
   [first, second] = status.inspection(app, plan)
-  message = status.message(app, grid.columns * scale.width - 1)
-  for i, line in [first, second, [message], key_line(app)] {
+  width = grid.columns * scale.width - 1
+  for i, line in [first, second, [status.message(app, width)], key_line(app, width)] {
     frame.put_row(left + 1, top + 1 + sky_rows + soil_rows + i, line)
   }
 }
 
 table key_help(page: Page, is_over: Bool) -> Str {
-  :wood   | false => "Tab root, Enter grow, 1-9 price, f fruit, Space pause, l ledger, ? help"
-  :wood   | true  => "Tab root, l ledger, n new wood, q quit"
+  :wood   | false => "Tab root, Enter grow, 1-9 price, f fruit, Space go, c market, l ledger, ? help"
+  :wood   | true  => "Tab root, c market, l ledger, n new wood, q quit"
+  :market | false => "↑↓ tree, . pass a week, c back, q quit"
+  :market | true  => "↑↓ tree, c see the wood, n new wood, q quit"
   :ledger | false => "↑↓ scroll, l back, q quit"
   :ledger | true  => "↑↓ scroll, l see the wood, n new wood, q quit"
   :help   | _     => "Enter go to the wood, q quit"
 }
 
-fn key_line(app: App) -> List<Run> {
+// The entries are two spaces apart, or one if that's all there's room for in `width` columns.
+fn key_line(app: App, width: Size) -> List<Run> {
   help = if app.is_leaving {
     "y quit, n keep playing"
   } else {
     key_help(app.page, app.world.is_over())
   }
 
-  var runs = List<Run>()
-  for entry in help.split(',') {
-    (key, some(action)) = entry.trim().cut(' ') else panic("each entry is a key and an action")
-    runs += [run(key, bold: true), run(" {action}", palette.faint)]
-    if key == "f" and app.world.season() == :autumn { runs.push(status.mushroom_price(app)) }
-    runs.push(run("  "))
-  }
+  entries = help.split(',').map(entry => key_entry(app, entry.trim()))
+  spacious = entries.join([run("  ")])
+  fits = spacious.sum(part => part.text.char_count()) <= width
+  if fits { spacious } else { entries.join([run(" ")]) }
+}
 
+fn key_entry(app: App, entry: Str) -> List<Run> {
+  (key, some(action)) = entry.cut(' ') else panic("each entry is a key and an action")
+  var runs: List<Run> = [run(key, bold: true), run(" {action}", palette.faint)]
+  if key == "f" and app.world.season() == :autumn { runs.push(status.mushroom_price(app)) }
   runs
 }

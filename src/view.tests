@@ -118,9 +118,9 @@ test "weeks pass only while the game runs, and fits its window" {
   expect game.app.world.week == 3 and game.type_keys("").contains("needs a window")
 }
 
-test "time stands still on the help, and while it asks about leaving" {
+test "time stands still on the help and the market page, and while it asks about leaving" {
   var game = Game {}
-  _ = game.type_keys(". " + each("?", "q"))
+  _ = game.type_keys(". " + each("?", "c", "q"))
   game.wait(40)
   expect game.app.world.week == 1
 }
@@ -253,7 +253,7 @@ test "y is needed even where the question can't be shown" {
 
 test "keeping the game in a small window leaves the screen as it was" {
   var game = Game.new(3)
-  before = game.type_keys(". " + each("f", "l", "?"))
+  before = game.type_keys(". " + each("f", "l", "c", "?"))
   game.session.resize((60, 20))
   _ = game.type_keys("q" + each("n", "q", "l", " ", "\x1b"))
   game.session.resize((80, 24))
@@ -263,7 +263,7 @@ test "keeping the game in a small window leaves the screen as it was" {
 test "a full window asks about leaving in the wood, whichever page was open" {
   var game = Game.new(3)
   wood = game.type_keys(".")
-  _ = game.type_keys(each("l", "?"))
+  _ = game.type_keys(each("l", "c", "?"))
   game.session.resize(each((80, 24), (60, 20)))
   _ = game.type_keys("q")
   game.session.resize((80, 24))
@@ -279,7 +279,7 @@ type Move = key(u8) | window(u8) | last_week
 test "in any window, a game under way ends only at q and then y" (moves: List<Move>) {
   set_time_limit(120s)
 
-  keys = "qqqyy..nl?w \r".char_list()
+  keys = "qqqyy..nlc?w \r".char_list()
   windows = [(60, 20), (80, 24), (1, 1), (79, 24), (80, 23), (130, 45)]
   var game = Game {}, size = each((60, 20), (80, 24)), is_asking = false
   _ = game.type_keys(each(".", ""))
@@ -324,7 +324,7 @@ test "no keys or window size break the screen, or the player's ledger" (
   seed: u32,
   steps: List<Step>,
 ) {
-  keys = "wasd\t\t\r\r\r019+-xmfl?n> \x1b".char_list()
+  keys = "wasd\t\t\r\r\r019+-xmflcc.?n> \x1b".char_list()
   var game = Game { app: App.new(seed) }
   for step in steps.first_items(20) {
     match step {
@@ -457,7 +457,7 @@ test "the smallest window shows all that a wider one does" (crowd: Crowd, choice
   _ = game.type_keys("x")
   expect game.lines_in(80) == game.lines_in(119)
 
-  keys = "\t\r.xmf5l?q".char_list()
+  keys = "\t\r.xmf5lcc?q".char_list()
   for choice in choices.first_items(12) {
     _ = game.type_keys("{keys[choice % keys.size]}")
     expect game.lines_in(80) == game.lines_in(119)
@@ -752,7 +752,7 @@ test "the dearest mushroom's price leaves room for all the keys" {
   game.app.world.week = 24
   game.app.world.fungi[player].mushrooms = List.filled_by(grid.columns - 1, column => column)
   expect game.lines_in(80).last()
-    == "Tab root  Enter grow  1-9 price  f fruit for 420  Space pause  l ledger  ? help"
+    == "Tab root Enter grow 1-9 price f fruit for 420 Space go c market l ledger ? help"
 }
 
 // Plays a whole game that grows, prices, mends and fruits, and returns how each fungus ends it.
@@ -773,4 +773,115 @@ test "without c, a seed and its keys give the game that they always have" {
   expect sugar_and_scores(11) == [(367, 4), (136, 62), (9, 73)]
   expect sugar_and_scores(28) == [(1034, 11), (104, 63), (0, 59)]
   expect sugar_and_scores(99) == [(1047, 3), (153, 64), (46, 82)]
+}
+
+// Joins a root of the third tree and one of the fourth, and opens the market page on the fourth.
+fn Game.at_market(seed: u32) -> Game {
+  var game = Game.new(seed)
+  _ = game.type_keys("wa\rdd\rc")
+  game
+}
+
+// What the market page says of one tree, at 80 by 24.
+data Listing { is_chosen: Bool, name: Text, figures: List<Int>, prices: Text }
+
+fn listing(screen: Str, plot: tree.Plot) -> Listing {
+  lines = screen.lines()
+  first = lines[4 + 2 * plot].trim()
+  words = first.trim_prefix(">").words().list()
+  Listing {
+    is_chosen: first.starts_with(">"),
+    name: words[..2].join(" "),
+    figures: words[2..].filter_map(word => word.to_int()),
+    prices: lines[5 + 2 * plot].words().list().join(" "),
+  }
+}
+
+fn listings(screen: Str) -> List<Listing> {
+  List.filled_by(tree.plot_count, plot => listing(screen, plot))
+}
+
+fn chosen_name(screen: Str) -> Text {
+  [chosen] = listings(screen).filter(one => one.is_chosen) else panic("one tree is chosen")
+  chosen.name
+}
+
+test "c opens the market page on the tree under the cursor, or else on the first" {
+  var game = Game.at_market(28)
+  expect chosen_name(game.type_keys("")) == "Oak 4" and game.app.me().purse.sugar == 66
+  expect listing(game.type_keys("csc"), 0).is_chosen
+}
+
+test "c or Escape returns to the wood, with the cursor where it was" {
+  var game = Game.new(28)
+  wood = game.type_keys("wa\rdd\r")
+  expect wood.contains("c market")
+  expect game.type_keys("css" + each("c", "\x1b")) == wood
+}
+
+test "up and down choose a tree, and stop at the ends" {
+  (up, down) = each(("w", "s"), ("\x1b[A", "\x1b[B"))
+  var game = Game.at_market(28)
+  expect chosen_name(game.type_keys(up)) == "Oak 3"
+  expect listing(game.type_keys(up.repeat(9)), 0).is_chosen
+  expect listing(game.type_keys(down), 1).is_chosen
+  expect listing(game.type_keys(down.repeat(9)), 6).is_chosen
+}
+
+test "the market page has the wood's top line and news, and every tree's figures" (crowd: Crowd) {
+  var game = crowd.game()
+  wood = game.type_keys(".").lines().map(line => Text(line))
+  screen = game.type_keys("c")
+  expect screen.lines()[0] == wood[0] and screen.lines()[22] == wood[22]
+  for one in game.app.world.trees {
+    shown = listing(screen, one.plot)
+    wanted = one.demand(game.app.world.season()).units
+    expect shown.name == one.name()
+    expect shown.figures[..4] == [one.height, one.purse.sugar, wanted, one.species.limit]
+  }
+}
+
+test "the market page tells my closed roots from those not joined, and shows rivals that sell" {
+  var game = Game {}
+  edit wood = game.app.world
+  wood.trees[3] = Tree { number: 4, species: :oak, plot: 3, height: 14, favor: [0, 9, 0] }
+  [first, second, third] = tree.root_sites(3)
+  wood.fungi[1].network.add(grid.all)
+  wood.grow(player, first)
+  for (root, mine, rivals) in [(first, 7, 5), (second, 0, 0), (third, 2, 6)] {
+    wood.ask(player, root, Price.of(mine))
+    wood.ask(1, root, Price.of(rivals))
+  }
+
+  expect listing(game.type_keys("c"), 3).prices == "You 7/(×)/(2) ♥Agaric 5/6 Amethyst -"
+  game.app.world.ask(player, first, none)
+  game.app.world.trees[3].favor = [9, 0, 0]
+  expect listing(game.type_keys(""), 3).prices == "♥You ×/(×)/(2) Agaric 5/6 Amethyst -"
+}
+
+test "a week passes on the market page as in the wood, and the last one ends on the ledger" {
+  var game = Game.at_market(28), in_wood = Game.at_market(28)
+  expect chosen_name(game.type_keys("...")) == "Oak 4"
+  expect game.type_keys("c") == in_wood.type_keys("c...")
+  _ = game.type_keys("c")
+  expect game.finish(101).contains("you win")
+}
+
+test "m leaves the market page for a break, or says that there's none" {
+  var game = Game {}
+  expect game.type_keys("cm").contains("Nothing is cut off") and game.app.page == :wood
+  expect game.type_keys("w\rw\rsxddc").contains("1 thread is cut off")
+  expect game.type_keys("m").contains("Mend for")
+}
+
+test "after the end the market page can be looked at, and only then does n start another game" {
+  var game = Game.at_market(28)
+  expect chosen_name(game.type_keys("n")) == "Oak 4" and game.app.seed == 28
+
+  _ = game.finish(0)
+  expect game.type_keys("l").contains("c market")
+  ended = game.type_keys("c")
+  expect ended.contains("The game is over") and game.type_keys("7d0.") == ended
+  expect chosen_name(game.type_keys("w")) == "Oak 3"
+  expect game.type_keys("n").contains("Spring 1, year 1") and game.app.seed == 29
 }
