@@ -4,7 +4,7 @@ import ./grid { Cell }
 import ./market { Price }
 import ./rival
 import ./soil { Plan }
-import ./tree { Plot }
+import ./tree { Plot, root_sites }
 import ./world { World, player }
 
 // A tick is one frame of animation.
@@ -137,6 +137,11 @@ pub fn App.ask(edit self, price: Price?) {
   } else {
     @world.ask(player, @cursor, price)
   }
+}
+
+// This includes the roots that the chosen tree has yet to grow.
+pub fn App.price_tree(edit self, price: Price?) {
+  for root in root_sites(@chosen) { @world.ask(player, root, price) }
 }
 
 // Moves the price by a step, as far as the ends of its range. A closed root opens again.

@@ -885,3 +885,21 @@ test "after the end the market page can be looked at, and only then does n start
   expect chosen_name(game.type_keys("w")) == "Oak 3"
   expect game.type_keys("n").contains("Spring 1, year 1") and game.app.seed == 29
 }
+
+test "a digit prices all three roots of the chosen tree and nothing else, and 0 closes them" {
+  var game = Game.at_market(28), expected = copy game.app.world.fungi
+  (key, price) = each(("1", Price.of(1)), ("9", Price.of(9)), ("0", none))
+  for root in tree.root_sites(2) { expected[player].asks[root] = price }
+  _ = game.type_keys("w" + key)
+  expect game.app.world.fungi == expected
+}
+
+test "a root that grows later has the price that its tree was given" {
+  var game = Game.new(19)
+  expect listing(game.type_keys("wd\rwwdddd\rc3......"), 3).prices.starts_with("♥You 3 ")
+
+  screen = game.type_keys(".")
+  birch = listing(screen, 3)
+  expect birch.name == "Birch 4" and birch.figures[0] == 6 and birch.prices.contains("You 3/3 ")
+  expect screen.contains("Sugar 124 ") and game.type_keys("c").contains("You 3/3 ")
+}
