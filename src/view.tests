@@ -903,3 +903,27 @@ test "a root that grows later has the price that its tree was given" {
   expect birch.name == "Birch 4" and birch.figures[0] == 6 and birch.prices.contains("You 3/3 ")
   expect screen.contains("Sugar 124 ") and game.type_keys("c").contains("You 3/3 ")
 }
+
+// This goes by the ledger, which a seedling starts afresh.
+test "all game long, the market page shows what each tree paid in the last 12 weeks" {
+  set_time_limit(120s)
+
+  var game = Game.at_market(11), ledgers = List.filled(12, copy game.app.me().ledger)
+  var has_seedling_paid = false
+  game.app.world.fungi[player].network.add(grid.all.filter(cell => grid.row(cell) <= 2))
+  for _ in 0..calendar.total_weeks - 1 {
+    game.app.world.fungi[player].purse = market.Purse { sugar: 100, phosphorus: 40 }
+    screen = game.type_keys(".")
+    now = game.app.me().ledger
+    for one in game.app.world.trees {
+      earned = now.accounts.get(one.number)?.earned else 0
+      earlier = ledgers[ledgers.size - 12].accounts.get(one.number)?.earned else 0
+      expect listing(screen, one.plot).figures.last() == earned - earlier
+      if one.number > 7 and earned > 0 { has_seedling_paid = true }
+    }
+
+    ledgers.push(now)
+  }
+
+  expect has_seedling_paid
+}

@@ -26,6 +26,9 @@ const gale_chance = 0.002
 // The chance that a vole arrives, in each week outside winter.
 const vole_chance = 0.09
 
+// How far back the wood remembers the player's sales.
+pub const recent_weeks = 12
+
 // Something that the player should hear about. Trees are given by name.
 pub type Event =
   | won_favor(Text)
@@ -52,6 +55,7 @@ pub data World {
   trees_planted: Size = plot_count,
   voles: List<Vole> = [],
   news: List<News> = [],
+  recent_sales: List<List<Sale>> = [],  // the player's, a week at a time, the latest last
   // What happened in the week that has just ended.
   sales: List<Sale> = [],
   mined: [List<Cell>; partner_count] = [[], [], []],
@@ -113,6 +117,15 @@ pub fn World.root_owner(self, cell: Cell) -> Plot? {
 // What a fungus sold to this tree in the week that has just ended.
 pub fn World.sales_between(self, seller: Partner, tree: Tree) -> List<Sale> {
   @sales.filter(sale => sale.seller == seller and sale.buyer == tree.number)
+}
+
+// The sugar that this tree has paid the player in recent weeks.
+pub fn World.paid_recently(self, tree: Tree) -> Int {
+  @recent_sales.sum(sales => sales.sum(sale => if sale.buyer == tree.number {
+    sale.price
+  } else {
+    0
+  }))
 }
 
 // Whether nothing has changed but one fungus. So its move can't touch a tree, the soil or a rival.
@@ -232,6 +245,7 @@ pub fn World.pass_week(edit self) {
   @mine()
   @bask()
   @hold_markets()
+  @remember_sales()
   @tend_fungi()
   @age_trees()
   @move_voles()
@@ -364,6 +378,11 @@ fn World.hold_market(edit self, plot: Plot) {
   if (tree.favorite() == player) != was_favored {
     @report(if was_favored { :lost_favor(tree.name()) } else { :won_favor(tree.name()) })
   }
+}
+
+fn World.remember_sales(edit self) {
+  @recent_sales.push(@sales.filter(sale => sale.seller == player))
+  if @recent_sales.size > recent_weeks { @recent_sales.remove_range(0, 1) }
 }
 
 fn World.tend_fungi(edit self) {

@@ -2,12 +2,18 @@
 import extra/tui { Run }
 import /src/grid { Cell }
 import /src/tree { Partner, Plot, Tree, partners }
-import /src/world { World, names, player }
+import /src/world { World, names, player, recent_weeks }
 import ./palette { faint, plain, white }
 import ./status { run }
 
 // Each column's heading takes two lines.
-const headings = [("", "Height"), ("", "Sugar"), ("", "Wants"), ("Pays", "up to")]
+const headings: List<(Text, Text)> = [
+  ("", "Height"),
+  ("", "Sugar"),
+  ("", "Wants"),
+  ("Pays", "up to"),
+  ("Paid in", "{recent_weeks} wks"),
+]
 
 const name_width = 11
 const figure_width = 8
@@ -16,8 +22,8 @@ const bids_width = 22
 // Each tree has a line of figures, and then a line of prices.
 pub fn lines(world: World, chosen: Plot) -> List<List<Run>> {
   var page: List<List<Run>> = [
-    [run(row("", headings.map(heading => Text(heading.0))), faint)],
-    [run(row("  Tree", headings.map(heading => Text(heading.1))), faint)],
+    [run(row("", headings.map(heading => heading.0)), faint)],
+    [run(row("  Tree", headings.map(heading => heading.1)), faint)],
   ]
   for tree in world.trees {
     page.push([figures(world, tree, tree.plot == chosen)])
@@ -33,7 +39,7 @@ fn row(name: Str, cells: [Text]) -> Text {
 
 fn figures(world: World, tree: Tree, is_chosen: Bool) -> Run {
   demand = tree.demand(world.season())
-  amounts = [tree.purse.sugar, demand.units, demand.limit]
+  amounts = [tree.purse.sugar, demand.units, demand.limit, world.paid_recently(tree)]
   cells = ["{tree.height} m"] + amounts.map(amount => "{amount}")
   text = row("{if is_chosen { ">" } else { " " }} {tree.name()}", cells)
   if is_chosen { Run { text, style: palette.ink(palette.black, plain) } } else { run(text, white) }
