@@ -2,10 +2,13 @@
 import ./calendar { Season }
 import ./fungus { Fungus }
 import ./grid { Cell }
-import ./market { Offer, Sale, paid_to, sold_by, units_from }
-import ./tree { Partner, Tree, partner_count }
+import ./market { Offer, Purse, Sale, paid_to, sold_by, units_from }
+import ./tree { Partner, Tree, partner_count, partners }
 
 pub type Fungi = [Fungus; partner_count]
+
+// The units of each fungus's store that are kept for other trees, and so aren't on offer.
+pub type Kept = [Size; partner_count]
 
 // Whether a fungus is selling at one of a tree's roots, as this offer says.
 spec fn is_genuine(offer: Offer, tree: Tree, fungi: Fungi) -> Bool {
@@ -59,10 +62,17 @@ spec fn sold_at(sales: [Sale], seller: Int, root: Int) -> Int {
 
 // Whether a fungus could pass one more unit through a root, after `sales`. The tree and the fungi
 // are as they were before those.
-spec fn can_supply(tree: Tree, fungi: Fungi, seller: Partner, root: Cell, sales: [Sale]) -> Bool {
+spec fn can_supply(
+  tree: Tree,
+  fungi: Fungi,
+  kept: Kept,
+  seller: Partner,
+  root: Cell,
+  sales: [Sale],
+) -> Bool {
   fungi[seller].network.is_joined(root)
     and sold_at(sales, seller, root) < tree.flow_from(seller)
-    and sold_by(sales, seller) < fungi[seller].purse.phosphorus
+    and sold_by(sales, seller) < fungi[seller].purse.phosphorus - kept[seller]
 }
 
 // Whether a tree would rather have bought at this price from this seller, than made `sale`.
@@ -73,7 +83,12 @@ spec fn prefers(tree: Tree, seller: Partner, price: Int, sale: Sale) -> Bool {
 }
 
 // Moves the sugar and the phosphorus, and nothing else.
-pub fn trade(edit tree: Tree, season: Season, edit fungi: Fungi) -> List<Sale> {
+pub fn trade(edit tree: Tree, season: Season, edit fungi: Fungi, kept: Kept) -> List<Sale> {
+  require partners.all(seller => kept[seller] <= fungi[seller].purse.phosphorus)
+
+  // What's kept for other trees is still there afterward.
+  claim every seller: Partner { fungi[seller].purse.phosphorus >= kept[seller] }
+
   // **Nothing crosses a severed thread.** Every sale is at a joined root, for the price asked
   // there.
   claim every sale in result {
@@ -101,7 +116,7 @@ pub fn trade(edit tree: Tree, season: Season, edit fungi: Fungi) -> List<Sale> {
     every seller: Partner {
       every root in (old tree).roots() {
         if (old fungi)[seller].asks[root] is some(price)
-            and can_supply(old tree, old fungi, seller, root, result[..n]) {
+            and can_supply(old tree, old fungi, kept, seller, root, result[..n]) {
           not prefers(old tree, seller, price, sale)
         }
       }
@@ -113,18 +128,19 @@ pub fn trade(edit tree: Tree, season: Season, edit fungi: Fungi) -> List<Sale> {
     every seller: Partner {
       every root in (old tree).roots() {
         if (old fungi)[seller].asks[root] is some(price)
-            and can_supply(old tree, old fungi, seller, root, result) {
+            and can_supply(old tree, old fungi, kept, seller, root, result) {
           price > min(tree.species.limit, tree.purse.sugar)
         }
       }
     }
   }
 
-  // Nobody is passed over. A fungus that has stock left, and sold nothing at a root, wasn't
-  // cheaper.
+  // Nobody is passed over. A fungus that has stock left on offer, and sold nothing at a root,
+  // wasn't cheaper.
   claim every seller: Partner {
     every root in (old tree).roots() {
-      if (old fungi)[seller].price_at(root) is some(price) and fungi[seller].purse.phosphorus > 0 {
+      if (old fungi)[seller].price_at(root) is some(price)
+          and fungi[seller].purse.phosphorus > kept[seller] {
         every sale in result { sale.price <= price }
           or any sale in result { sale.seller == seller and sale.root == root }
       }
@@ -150,6 +166,7 @@ pub fn trade(edit tree: Tree, season: Season, edit fungi: Fungi) -> List<Sale> {
 
   offers = offers_to(tree, fungi)
   var purses = fungi.map(fungus => fungus.purse)
+  for seller in 0..partner_count { purses[seller].phosphorus -= kept[seller] }
   sales = market.buy(edit tree.purse, tree.demand(season), offers, edit purses)
   prove every i, offer in offers {
     every n in 0..=sales.size {
@@ -157,12 +174,16 @@ pub fn trade(edit tree: Tree, season: Season, edit fungi: Fungi) -> List<Sale> {
     }
   }
 
-  for seller in 0..partner_count { fungi[seller].purse = purses[seller] }
+  for seller in 0..partner_count {
+    purse = purses[seller]
+    fungi[seller].purse = Purse { ..purse, phosphorus: purse.phosphorus + kept[seller] }
+  }
+
   sales
 }
 
 // The sales that `trade` would make. Claims name them by this, since they can't call `trade`.
-pub fn sales_to(tree: Tree, season: Season, fungi: Fungi) -> List<Sale> {
+pub fn sales_to(tree: Tree, season: Season, fungi: Fungi, kept: Kept) -> List<Sale> {
   var buyer = copy tree, sellers = copy fungi
-  trade(edit buyer, season, edit sellers)
+  trade(edit buyer, season, edit sellers, kept)
 }

@@ -20,8 +20,8 @@ fn bidders(prices: [market.Price?; partner_count]) -> Fungi {
   [bidder(prices[0]), bidder(prices[1]), bidder(prices[2])]
 }
 
-fn sellers(take tree: Tree, take fungi: Fungi) -> List<Size> {
-  trade(edit tree, :summer, edit fungi).map(sale => sale.seller)
+fn sellers(take tree: Tree, take fungi: Fungi, kept: Kept = [0, 0, 0]) -> List<Size> {
+  trade(edit tree, :summer, edit fungi, kept).map(sale => sale.seller)
 }
 
 test "a root passes two units from each fungus, the cheapest first" {
@@ -42,7 +42,7 @@ test "a fungus that's cut off from the root, or has closed it, sells nothing" {
 // Returns the units that a rich tree buys, when all three fungi ask this price.
 fn units_bought(species: Species, season: Season, price: market.Price) -> Size {
   var tree = Tree { ..oak, species }, fungi = bidders([price, price, price])
-  trade(edit tree, season, edit fungi).size
+  trade(edit tree, season, edit fungi, [0, 0, 0]).size
 }
 
 test units_bought {
@@ -60,4 +60,16 @@ test units_bought {
 
 test "partners that share the most favor pass two units each, and sell in their usual order" {
   expect sellers(Tree { ..oak, favor: [0, 50, 50] }, bidders([4, 4, 4])) == [1, 1, 2, 2]
+}
+
+test "units that are kept for other trees aren't on offer, so the tree pays a rival more" {
+  expect sellers(oak, bidders([3, 5, 6]), [8, 0, 0]) == [0, 0, 1, 1]
+  expect sellers(oak, bidders([3, 5, 6]), [9, 0, 0]) == [0, 1, 1, 2]
+  expect sellers(oak, bidders([3, 5, 6]), [10, 0, 0]) == [1, 1, 2, 2]
+}
+
+test "units that are kept stay in the store" {
+  var tree = oak, fungi = bidders([3, none, none])
+  _ = trade(edit tree, :summer, edit fungi, [9, 0, 0])
+  expect fungi[0].purse == Purse { sugar: 83, phosphorus: 9 }
 }

@@ -320,7 +320,7 @@ spec fn has_recorded(ledger: Ledger, before: Ledger, buyer: Tree, who: Int, sale
 
 fn World.hold_market(edit self, plot: Plot) {
   spec buyer = old @trees[plot]
-  spec made = exchange.sales_to(buyer, (old self).season(), old @fungi)
+  spec made = exchange.sales_to(buyer, (old self).season(), old @fungi, [0, 0, 0])
   claim @sales == old @sales + made
   claim is_conserved(self, old self)
   claim stand_still(@fungi, old @fungi) and are_genuine(made, old @fungi)
@@ -360,7 +360,7 @@ fn World.hold_market(edit self, plot: Plot) {
   season = @season()
   edit tree = @trees[plot]
   was_favored = tree.favorite() == player
-  sales = exchange.trade(edit tree, season, edit @fungi)
+  sales = exchange.trade(edit tree, season, edit @fungi, [0, 0, 0])
   for n, sale in sales {
     invariant every who: Partner {
       has_recorded(@fungi[who].ledger, (old @fungi)[who].ledger, buyer, who, sales[..n])
