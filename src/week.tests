@@ -1,12 +1,14 @@
 // Plays whole games, and compares each week with a plain version of the rules in NOTES.md.
 //
-// The plain week shares none of the game's rules for mining, trading, favor, upkeep or growth. It
-// does ask the game which cells are joined, where the roots are, and how much sugar a tree makes
-// and phosphorus it wants.
+// The plain week shares none of the game's rules for mining, pledges, trading, favor, upkeep or
+// growth. It does ask the game which cells are joined, where the roots are, and how much sugar a
+// tree makes and phosphorus it wants.
+import random
 import ./calendar { Season }
 import ./grid { Cell }
 import ./ledger { Account }
 import ./market { Price, Purse }
+import ./pledge { Pledge }
 import ./rival { Temper }
 import ./tree { Partner, Plot, Tree, partners }
 import ./world { World, player }
@@ -42,7 +44,27 @@ fn units_on_offer(world: World, plot: Plot) -> List<Deal> {
   units.sorted_by(unit => (unit.price, -tree.favor[unit.seller], unit.seller))
 }
 
-fn trade(edit world: World, plot: Plot, season: Season) -> List<Deal> {
+// Returns a tag for each unit that's set aside, with the plot that it's for.
+fn tag_units(world: World, season: Season) -> List<Plot> {
+  var tags = List<Plot>()
+  for price in reverse 1..=9 {
+    for plot, tree in world.trees {
+      usable = units_on_offer(world, plot)
+        .filter(unit => unit.seller == player and unit.price <= tree.species.limit)
+      if usable.first()?.price != price { continue }
+      for n in 1..=world.pledges[plot] {
+        is_due =
+          n <= tree.demand(season).units and n <= usable.size and n * price <= tree.purse.sugar
+        if is_due and tags.size < world.fungi[player].purse.phosphorus { tags.push(tree.plot) }
+      }
+    }
+  }
+
+  tags
+}
+
+// `tagged` is how many of the player's units are for other trees.
+fn trade(edit world: World, plot: Plot, season: Season, tagged: Size) -> List<Deal> {
   units = units_on_offer(world, plot)
   edit tree = world.trees[plot]
   if season == :winter and tree.species != :pine { return [] }
@@ -54,7 +76,8 @@ fn trade(edit world: World, plot: Plot, season: Season) -> List<Deal> {
   for unit in units {
     edit seller = world.fungi[unit.seller]
     can_pay = unit.price <= min(tree.species.limit, tree.purse.sugar)
-    if deals.size == wanted or not can_pay or seller.purse.phosphorus == 0 { continue }
+    is_sold_out = seller.purse.phosphorus == if unit.seller == player { tagged } else { 0 }
+    if deals.size == wanted or not can_pay or is_sold_out { continue }
 
     tree.purse.sugar -= unit.price
     seller.purse.sugar += unit.price
@@ -104,7 +127,13 @@ fn check_week(edit world: World) {
     tree.purse.sugar = min(tree.purse.sugar + made, 30 + 3 * tree.height)
   }
 
-  for turn in week..week + 7 { deals += trade(edit plain, turn % 7, season) }
+  var tags = tag_units(plain, season)
+  for plot in 0..7 { plain.set_aside[plot] = tags.count(tag => tag == plot) }
+  for turn in week..week + 7 {
+    tags.retain(tag => tag != turn % 7)
+    deals += trade(edit plain, turn % 7, season, tags.size)
+  }
+
   debtors = pay_upkeep(edit plain)
 
   expect world.sales.map(sale => Deal { seller: sale.seller, root: sale.root, price: sale.price })
@@ -138,12 +167,15 @@ fn check_trees(world: World, plain: World) {
       expect (tree.species, tree.height, tree.growth)
         == (expected.species, expected.height, expected.growth)
       expect tree.hungry_weeks < 30
+      expect world.pledges[plot] == plain.pledges[plot]
+      expect world.set_aside[plot] == plain.set_aside[plot]
     } else {
       fallen += expected.purse.phosphorus
       may_blow_down = season == :winter and expected.height == expected.species.max_height
       expect expected.hungry_weeks == 29 or may_blow_down
       expect tree == Tree { number: tree.number, species: tree.species, plot }
       expect tree.number > plain.trees_planted
+      expect world.pledges[plot] == 0 and world.set_aside[plot] == 0
     }
   }
 
@@ -187,6 +219,23 @@ test "each week of a game among three bidders goes by the plain rules" {
   )
 }
 
+test "so does each week of a game in which the player's pledges keep changing" {
+  var world = World.new(each(0..4)), rng = random.new(1), contested_weeks = 0
+  while not world.is_over() {
+    rival.play(edit world, player, Temper { floor: 1, patience: 1 })
+    rival.play(edit world, 1, rival.undercutter)
+    rival.play(edit world, 2, rival.haggler)
+    world.pledges[rng.below(7)] = rng.below(10)
+    check_week(edit world)
+    if world.set_aside.count(units => units > 0) > 1 and world.fungi[player].purse.phosphorus == 0 {
+      contested_weeks += 1
+    }
+  }
+
+  // Pledged trees have often had to share a store that ran out.
+  expect contested_weeks >= 10
+}
+
 // A fungus's store, and the same price at every root.
 data Stall { sugar: u8, phosphorus: u8, price: Price? }
 
@@ -209,4 +258,36 @@ test "so does a crowded wood, where every fungus starts at every root and soon c
 
   for (who, cell) in cuts { _ = world.fungi[who].network.sever(cell) }
   for _ in 0..8 { check_week(edit world) }
+}
+
+// The player's store is short, and each fungus has its own price at each root, or has closed it.
+test "so does a crowded wood with pledges, and the trees before a pledged one leave it its units" (
+  seed: Int,
+  week: u8,
+  pledges: [Pledge; 7],
+) {
+  var world = World { ..World.new(seed), week, pledges }, rng = random.new(seed)
+  for edit tree in world.trees { tree.height = 1 + rng.below(tree.species.max_height) }
+  for edit one in world.fungi {
+    one.network.add(grid.all.filter(cell => grid.row(cell) <= 6))
+  }
+
+  for _ in 0..8 {
+    world.soil.deposits = [0; grid.cell_count]
+    for edit tree in world.trees { tree.purse.sugar = rng.below(20) }
+    for edit one in world.fungi {
+      one.purse = Purse { sugar: 100, phosphorus: rng.below(20) }
+      for edit ask in one.asks { ask = Price.of(rng.below(10)) }
+    }
+
+    before = copy world
+    check_week(edit world)
+
+    var store: Int = before.fungi[player].purse.phosphorus
+    expect world.set_aside.sum() <= store
+    for turn in before.week..before.week + 7 {
+      expect store >= world.set_aside[turn % 7]
+      store -= world.sales_between(player, before.trees[turn % 7]).size
+    }
+  }
 }

@@ -7,6 +7,7 @@ import ./fungus { Fungus, Refusal }
 import ./grid { Cell }
 import ./ledger { Ledger }
 import ./market { Price, Purse, Sale, paid_to, sold_by }
+import ./pledge { Pledge }
 import ./soil { Soil }
 import ./tree {
   Partner, Percent, Plot, Species, Tree, next_favor, partner_count, plot_count, root_sites,
@@ -51,6 +52,7 @@ pub data World {
   soil: Soil,
   trees: List<Tree>,  // one for each plot
   fungi: Fungi,
+  pledges: [Pledge; plot_count] = [0; plot_count],  // the player's, since rivals make none
   week: Size = 0,
   trees_planted: Size = plot_count,
   voles: List<Vole> = [],
@@ -58,6 +60,7 @@ pub data World {
   recent_sales: List<List<Sale>> = [],  // the player's, a week at a time, the latest last
   // What happened in the week that has just ended.
   sales: List<Sale> = [],
+  set_aside: [Size; plot_count] = [0; plot_count],
   mined: [List<Cell>; partner_count] = [[], [], []],
 }
 
@@ -244,6 +247,7 @@ pub fn World.pass_week(edit self) {
 
   @mine()
   @bask()
+  @set_aside = @units_to_set_aside()
   @hold_markets()
   @remember_sales()
   @tend_fungi()
@@ -284,7 +288,18 @@ fn World.bask(edit self) {
   }
 }
 
-// Which tree buys first rotates too.
+fn World.units_to_set_aside(self) -> [Size; plot_count] {
+  me = @fungi[player]
+  var dues: [pledge.Due?; plot_count] = [none; plot_count]
+  for plot in 0..plot_count {
+    dues[plot] = pledge.due(@pledges[plot], @trees[plot], @season(), player, me)
+  }
+
+  pledge.share(me.purse.phosphorus, dues)
+}
+
+// Which tree buys first rotates too. A tree's units are kept only until its own turn, so what it
+// doesn't buy is free for the trees after it.
 fn World.hold_markets(edit self) {
   claim is_conserved(self, old self)
   claim stand_still(@fungi, old @fungi) and are_genuine(@sales, old @fungi)
@@ -300,7 +315,12 @@ fn World.hold_markets(edit self) {
   }
 
   @sales.clear()
-  for turn in 0..plot_count { @hold_market((@week + turn) % plot_count) }
+  var waiting = copy @set_aside
+  for turn in 0..plot_count {
+    plot = (@week + turn) % plot_count
+    waiting[plot] = 0
+    @hold_market(plot, waiting.sum())
+  }
 }
 
 // Whether `ledger` is `before` with a fungus's sales in one tree's account, and nothing in
@@ -318,9 +338,10 @@ spec fn has_recorded(ledger: Ledger, before: Ledger, buyer: Tree, who: Int, sale
   }
 }
 
-fn World.hold_market(edit self, plot: Plot) {
+// `kept` is the units of the player's store that are set aside for trees that have yet to buy.
+fn World.hold_market(edit self, plot: Plot, kept: Size) {
   spec buyer = old @trees[plot]
-  spec made = exchange.sales_to(buyer, (old self).season(), old @fungi, [0, 0, 0])
+  spec made = exchange.sales_to(buyer, (old self).season(), old @fungi, [kept, 0, 0])
   claim @sales == old @sales + made
   claim is_conserved(self, old self)
   claim stand_still(@fungi, old @fungi) and are_genuine(made, old @fungi)
@@ -360,7 +381,7 @@ fn World.hold_market(edit self, plot: Plot) {
   season = @season()
   edit tree = @trees[plot]
   was_favored = tree.favorite() == player
-  sales = exchange.trade(edit tree, season, edit @fungi, [0, 0, 0])
+  sales = exchange.trade(edit tree, season, edit @fungi, [kept, 0, 0])
   for n, sale in sales {
     invariant every who: Partner {
       has_recorded(@fungi[who].ledger, (old @fungi)[who].ledger, buyer, who, sales[..n])
@@ -467,6 +488,7 @@ fn World.age(edit self, plot: Plot) {
 fn World.plant(edit self, plot: Plot) {
   @trees_planted += 1
   @trees[plot] = Tree { number: @trees_planted, species: :hazel, plot }
+  (@pledges[plot], @set_aside[plot]) = (0, 0)
   light = @trees[plot].light(@trees, :summer)
   suited = Species.all.filter(species => species.least_light <= light)
   if @rng.choice(suited) is some(species) { @trees[plot].species = species }
