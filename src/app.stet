@@ -2,6 +2,7 @@
 import ./fungus { Fungus, Refusal }
 import ./grid { Cell }
 import ./market { Price }
+import ./pledge { Pledge }
 import ./rival
 import ./soil { Plan }
 import ./tree { Plot, root_sites }
@@ -142,6 +143,11 @@ pub fn App.ask(edit self, price: Price?) {
 // This includes the roots that the chosen tree has yet to grow.
 pub fn App.price_tree(edit self, price: Price?) {
   for root in root_sites(@chosen) { @world.ask(player, root, price) }
+}
+
+// Moves the chosen tree's pledge by a step, as far as the ends of its range.
+pub fn App.nudge_pledge(edit self, step: Int) {
+  if Pledge.of(@world.pledges[@chosen] + step) is some(units) { @world.pledges[@chosen] = units }
 }
 
 // Moves the price by a step, as far as the ends of its range. A closed root opens again.

@@ -86,6 +86,8 @@ fn press_in_market(edit app: App, key: Key) {
       app.visit_break()
     }
     _ if app.world.is_over() => {}
+    :left | :char('a') => app.nudge_pledge(-1)
+    :right | :char('d') => app.nudge_pledge(1)
     :char('.') => app.next_week()
     :char(char) => if char.to_digit(10) is some(digit) { app.price_tree(Price.of(digit)) }
     else => {}
@@ -181,7 +183,7 @@ fn draw_wood(edit frame: Frame, app: App) {
 table key_help(page: Page, is_over: Bool) -> Str {
   :wood   | false => "Tab root, Enter grow, 1-9 price, f fruit, Space go, c market, l ledger, ? help"
   :wood   | true  => "Tab root, c market, l ledger, n new wood, q quit"
-  :market | false => "↑↓ tree, 1-9 price, 0 close, . pass a week, c back, q quit"
+  :market | false => "↑↓ tree, ←→ pledge, 1-9 price, 0 close, . week, m break, c back, q quit"
   :market | true  => "↑↓ tree, c see the wood, n new wood, q quit"
   :ledger | false => "↑↓ scroll, l back, q quit"
   :ledger | true  => "↑↓ scroll, l see the wood, n new wood, q quit"

@@ -324,7 +324,7 @@ test "no keys or window size break the screen, or the player's ledger" (
   seed: u32,
   steps: List<Step>,
 ) {
-  keys = "wasd\t\t\r\r\r019+-xmflcc.?n> \x1b".char_list()
+  keys = "wasdd\t\t\r\r\r019+-xmflcc.?n> \x1b".char_list()
   var game = Game { app: App.new(seed) }
   for step in steps.first_items(20) {
     match step {
@@ -876,14 +876,17 @@ test "m leaves the market page for a break, or says that there's none" {
 
 test "after the end the market page can be looked at, and only then does n start another game" {
   var game = Game.at_market(28)
-  expect chosen_name(game.type_keys("n")) == "Oak 4" and game.app.seed == 28
+  expect chosen_name(game.type_keys("dn")) == "Oak 4" and game.app.seed == 28
 
   _ = game.finish(0)
   expect game.type_keys("l").contains("c market")
   ended = game.type_keys("c")
-  expect ended.contains("The game is over") and game.type_keys("7d0.") == ended
+  expect ended.contains("The game is over")
+    and game.type_keys("7d0.") == ended
+    and game.type_keys("a") == ended
   expect chosen_name(game.type_keys("w")) == "Oak 3"
   expect game.type_keys("n").contains("Spring 1, year 1") and game.app.seed == 29
+  expect game.app.world.pledges.sum() == 0
 }
 
 test "a digit prices all three roots of the chosen tree and nothing else, and 0 closes them" {
@@ -926,4 +929,101 @@ test "all game long, the market page shows what each tree paid in the last 12 we
   }
 
   expect has_seedling_paid
+}
+
+// A tree's pledge, and the units that were set aside for it and sold to it last week.
+fn pledged(screen: Str, name: Str) -> (Int, Int, Int) {
+  shown = listings(screen).first_where(one => one.name == name) else panic("{name} isn't listed")
+  (shown.figures[4], shown.figures[5], shown.figures[6])
+}
+
+// The names of the sellers and their prices, for each unit that a tree bought last week.
+fn Game.bought(self, plot: tree.Plot) -> List<Text> {
+  wood = @app.world
+  wood.sales
+    .filter(sale => sale.buyer == wood.trees[plot].number)
+    .map(sale => "{world.names[sale.seller]} {sale.price}")
+}
+
+test "right and left move the chosen tree's pledge, and stop at 9 and 0" {
+  (right, left) = each(("d", "a"), ("\x1b[C", "\x1b[D"))
+  var game = Game.at_market(28)
+  expect pledged(game.type_keys(right), "Oak 4").0 == 1
+  expect pledged(game.type_keys(right.repeat(12)), "Oak 4").0 == 9
+  expect pledged(game.type_keys(left), "Oak 4").0 == 8
+  expect game.app.world.pledges == [0, 0, 0, 8, 0, 0, 0]
+  expect pledged(game.type_keys(left.repeat(12)), "Oak 4").0 == 0
+}
+
+test "a pledge keeps a unit for the tree that pays more" {
+  var game = Game.at_market(28), unpledged = Game.at_market(28)
+  screen = game.type_keys("7d.")
+  expect pledged(screen, "Oak 4") == (1, 1, 1) and pledged(screen, "Oak 3") == (0, 0, 1)
+  expect game.bought(3) == ["You 7"] and game.bought(2) == ["You 4"]
+  expect screen.contains("Sugar 78 ")
+
+  without = unpledged.type_keys("7.")
+  expect pledged(without, "Oak 3") == (0, 0, 2) and without.contains("Sugar 75 ")
+}
+
+test "a pledge outlasts a cut, and a week's sugar is forgotten after 12" {
+  var game = Game.at_market(28)
+  summer = game.type_keys("7d" + ".".repeat(12))
+  expect summer.contains("Summer 1,") and summer.contains("2 threads are cut off")
+  expect listing(summer, 2).figures.last() == 32 and listing(summer, 3).figures.last() == 77
+
+  later = game.type_keys(".")
+  expect listing(later, 2).figures.last() == 28 and listing(later, 3).figures.last() == 70
+  expect pledged(later, "Oak 4") == (1, 0, 0)
+}
+
+test "a short store goes to the left of two equal prices, and otherwise to the higher" {
+  var game = Game.at_market(28)
+  level = game.type_keys("dddwddd.")
+  expect pledged(level, "Oak 3") == (3, 2, 2) and pledged(level, "Oak 4") == (3, 0, 0)
+  expect level.contains("Sugar 75 ")
+
+  raised = game.type_keys("s5.")
+  expect pledged(raised, "Oak 3") == (3, 0, 0) and pledged(raised, "Oak 4") == (3, 2, 2)
+  expect raised.contains("Sugar 86 ")
+}
+
+test "nothing is set aside at a price that the tree won't pay" {
+  var game = Game.at_market(28)
+  screen = game.type_keys("9ddd.")
+  expect pledged(screen, "Oak 4") == (3, 0, 0) and pledged(screen, "Oak 3") == (0, 0, 2)
+  expect screen.contains("Sugar 75 ")
+}
+
+test "no more is set aside than the tree's sugar would buy, and its neighbor pays a rival more" {
+  var game = Game.at_market(99)
+  screen = game.type_keys("8ddd.......")
+  expect screen.contains("Spring 8,") and screen.contains("/40 +3 ")
+  expect pledged(screen, "Oak 4") == (3, 2, 2) and screen.contains("Sugar 229 ")
+  expect game.bought(2) == ["You 4", "Agaric 7", "Agaric 7"]
+}
+
+test "a pledged tree buys the cheapest first, and what it leaves is free for the next" {
+  var game = Game.at_market(99)
+  screen = game.type_keys("w8ddd......")
+  expect screen.contains("Spring 7,") and screen.contains("Sugar 208 ")
+  expect pledged(screen, "Oak 3") == (3, 3, 1) and pledged(screen, "Oak 4") == (0, 0, 2)
+  expect game.bought(2) == ["Agaric 7", "Agaric 7", "You 8"]
+  expect game.bought(3).filter(unit => unit.starts_with("You")) == ["You 4", "You 4"]
+}
+
+test "a pledge lasts into winter, and ends when its tree dies" {
+  var game = Game.new(11)
+  expect pledged(game.type_keys("csdd" + ".".repeat(43)), "Hazel 2") == (2, 0, 0)
+
+  screen = game.type_keys(".")
+  expect screen.contains("Winter 9,") and screen.contains("A gale has felled Hazel 2")
+  expect chosen_name(screen) == "Hazel 8" and pledged(screen, "Hazel 8") == (0, 0, 0)
+}
+
+test "a seedling isn't shown what was set aside for the old tree, or what that bought and paid" {
+  var game = Game.at_market(28)
+  game.app.world.trees[3].hungry_weeks = 99
+  screen = game.type_keys("7d.")
+  expect screen.contains("Sugar 78 ") and listing(screen, 3).figures[4..] == [0, 0, 0, 0]
 }

@@ -12,6 +12,9 @@ const headings: List<(Text, Text)> = [
   ("", "Sugar"),
   ("", "Wants"),
   ("Pays", "up to"),
+  ("", "Pledge"),
+  ("Set", "aside"),
+  ("", "Sold"),
   ("Paid in", "{recent_weeks} wks"),
 ]
 
@@ -30,7 +33,11 @@ pub fn lines(world: World, chosen: Plot) -> List<List<Run>> {
     page.push([run("    ")] + partners.map(who => bids(world, tree, who)))
   }
 
-  page + [[], [run("Prices are root by root. × closed  (4) not joined  ♥ its favorite", faint)]]
+  page + [
+    [],
+    [run("Prices are root by root. × closed  (4) not joined  ♥ its favorite", faint)],
+    [run("Set aside and sold count your units last week. Paid is sugar paid to you.", faint)],
+  ]
 }
 
 fn row(name: Str, cells: [Text]) -> Text {
@@ -39,7 +46,15 @@ fn row(name: Str, cells: [Text]) -> Text {
 
 fn figures(world: World, tree: Tree, is_chosen: Bool) -> Run {
   demand = tree.demand(world.season())
-  amounts = [tree.purse.sugar, demand.units, demand.limit, world.paid_recently(tree)]
+  amounts = [
+    tree.purse.sugar,
+    demand.units,
+    demand.limit,
+    world.pledges[tree.plot],
+    world.set_aside[tree.plot],
+    world.sales_between(player, tree).size,
+    world.paid_recently(tree),
+  ]
   cells = ["{tree.height} m"] + amounts.map(amount => "{amount}")
   text = row("{if is_chosen { ">" } else { " " }} {tree.name()}", cells)
   if is_chosen { Run { text, style: palette.ink(palette.black, plain) } } else { run(text, white) }
