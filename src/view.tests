@@ -1,6 +1,7 @@
 // A Session runs the view with no terminal.
 import ./calendar
 import ./market { Sale }
+import ./pledge
 import ./rival
 import ./tree { Tree }
 import ./world { player }
@@ -1019,6 +1020,7 @@ test "a pledge lasts into winter, and ends when its tree dies" {
   screen = game.type_keys(".")
   expect screen.contains("Winter 9,") and screen.contains("A gale has felled Hazel 2")
   expect chosen_name(screen) == "Hazel 8" and pledged(screen, "Hazel 8") == (0, 0, 0)
+  expect not game.type_keys("c").contains("⚑")
 }
 
 test "a seedling isn't shown what was set aside for the old tree, or what that bought and paid" {
@@ -1026,4 +1028,29 @@ test "a seedling isn't shown what was set aside for the old tree, or what that b
   game.app.world.trees[3].hungry_weeks = 99
   screen = game.type_keys("7d.")
   expect screen.contains("Sugar 78 ") and listing(screen, 3).figures[4..] == [0, 0, 0, 0]
+}
+
+test "the wood marks just the pledged trees, at any height and in any season" (
+  crowd: Crowd,
+  pledges: [pledge.Pledge; tree.plot_count],
+  window: Window,
+) {
+  var game = crowd.game()
+  game.app.world.pledges = pledges
+  sky = game.type_keys(".").lines()[1..9].map(line => line.pad_end(80).char_list())
+  wood = copy game.app.world
+  for one in wood.trees {
+    x = 2 * one.trunk()
+    flagged = sky.first_where(line => line[x - 2] == '⚑')
+    expect (flagged.map(line => "{line[x - 1]}") else "0") == "{wood.pledges[one.plot]}"
+  }
+
+  game.session.resize(window.size())
+  expect game.type_keys("").count("⚑") == wood.pledges.count(units => units > 0)
+}
+
+test "the help explains the market page, down to its last line" {
+  help = screen_after("?")
+  expect help.contains("the market page") and help.contains("pledge ⚑")
+  expect help.contains("so that others can't buy first") and help.contains("Enter go to the wood")
 }

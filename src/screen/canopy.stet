@@ -187,12 +187,17 @@ fn draw_weather(edit frame: Frame, picture: Picture, world: World, cell_width: S
   }
 }
 
-// Over each tree are a heart in its favorite's color, and the sugar that it has just paid the
-// player.
+// Over each tree are a flag with the player's pledge, a heart in its favorite's color, and the
+// sugar that it has just paid the player.
 fn draw_label(edit frame: Frame, picture: Picture, tree: Tree, world: World, cell_width: Size) {
   x = tree.trunk() * cell_width
   row = max((picture.height - 2 - to_pixels(tree.height, picture.height)) / 2 - 1, 0)
   backing = mix(colors(world.season()).zenith, palette.black, 40)
+  pledge = world.pledges[tree.plot]
+  if pledge > 0 {
+    frame.put(x - 2, row, "⚑{pledge}", palette.ink(palette.fungi[player], backing))
+  }
+
   if tree.favorite() is some(who) {
     frame.put(x, row, "♥", palette.ink(palette.fungi[who], backing))
   }

@@ -109,6 +109,12 @@ const keys = [
   ("x, m", "cut a thread, find a break", "q", "quit"),
 ]
 
+const market_help = """
+  the market page, with all the trees. There ↑↓ choose one,
+  1-9 price all its roots, and ←→ set its pledge ⚑: the units
+  a week that you keep for it, so that others can't buy first
+  """
+
 pub fn help(seed: u32) -> List<List<Run>> {
   [gold, red, violet] = palette.fungi
   var page: List<List<Run>> = [
@@ -154,6 +160,10 @@ pub fn help(seed: u32) -> List<List<Run>> {
       run(other_key.pad_end(7), bold: true),
       run(other_action),
     ])
+  }
+
+  for i, line in market_help.lines() {
+    page.push([run((if i == 0 { "c" } else { "" }).pad_end(16), bold: true), run(line)])
   }
 
   page
