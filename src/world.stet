@@ -7,7 +7,7 @@ import ./fungus { Fungus, Refusal }
 import ./grid { Cell }
 import ./ledger { Ledger }
 import ./market { Price, Purse, Sale, paid_to, sold_by }
-import ./pledge { Pledge }
+import ./pledge { Due, Pledge }
 import ./soil { Soil }
 import ./tree {
   Partner, Percent, Plot, Species, Tree, next_favor, partner_count, plot_count, root_sites,
@@ -227,6 +227,14 @@ pub spec fn trees_have_paid(world: World, before: World) -> Bool {
   }
 }
 
+// Whether a plot's tree has kept its pledge, or else given way to a seedling that has none.
+spec fn pledge_has_lasted(world: World, before: World, plot: Plot) -> Bool {
+  world.trees.get(plot) is some(tree)
+    and before.trees.get(plot) is some(was)
+    and ((tree.number == was.number and world.pledges[plot] == before.pledges[plot])
+      or (tree.number > before.trees_planted and world.pledges[plot] == 0))
+}
+
 pub fn World.pass_week(edit self) {
   require not @is_over()
   claim is_conserved(self, old self)
@@ -243,11 +251,14 @@ pub fn World.pass_week(edit self) {
   }
 
   claim trees_have_paid(self, old self)
+  claim if fills_plots(old @trees) {
+    every plot: Plot { pledge_has_lasted(self, old self, plot) }
+  }
+
   claim every who: Partner { @fungi[who].asks == (old @fungi)[who].asks }
 
   @mine()
   @bask()
-  @set_aside = @units_to_set_aside()
   @hold_markets()
   @remember_sales()
   @tend_fungi()
@@ -288,14 +299,27 @@ fn World.bask(edit self) {
   }
 }
 
-fn World.units_to_set_aside(self) -> [Size; plot_count] {
-  me = @fungi[player]
-  var dues: [pledge.Due?; plot_count] = [none; plot_count]
-  for plot in 0..plot_count {
-    dues[plot] = pledge.due(@pledges[plot], @trees[plot], @season(), player, me)
+// What each tree is due from the player's store.
+fn World.dues(self) -> [Due?; plot_count] {
+  claim every plot: Plot {
+    result[plot] == pledge.due(@pledges[plot], @trees[plot], @season(), player, @fungi[player])
   }
 
-  pledge.share(me.purse.phosphorus, dues)
+  var dues: [Due?; plot_count] = [none; plot_count]
+  for plot in 0..plot_count {
+    dues[plot] = pledge.due(@pledges[plot], @trees[plot], @season(), player, @fungi[player])
+  }
+
+  dues
+}
+
+// A plot's place in this week's order of buying, from 0.
+spec fn turn_of(plot: Int, week: Int) -> Int { (plot - week).floor_mod(plot_count) }
+
+// The units that are set aside for the trees that buy after this turn.
+spec fn kept_after(set_aside: [Size; plot_count], week: Int, turn: Int) -> Int {
+  range_list(0, plot_count)
+    .sum(plot => if turn_of(plot, week) > turn { set_aside[plot] } else { 0 })
 }
 
 // Which tree buys first rotates too. A tree's units are kept only until its own turn, so what it
@@ -314,9 +338,20 @@ fn World.hold_markets(edit self) {
     }
   }
 
+  // Units are set aside by the pledges, before any tree buys.
+  spec store = (old @fungi)[player].purse.phosphorus
+  claim @set_aside == pledge.share(store, (old self).dues()) and @set_aside.sum() <= store
+
   @sales.clear()
+  @set_aside = pledge.share(@fungi[player].purse.phosphorus, @dues())
   var waiting = copy @set_aside
   for turn in 0..plot_count {
+    invariant every other: Plot {
+      waiting[other] == if turn_of(other, @week) >= turn { @set_aside[other] } else { 0 }
+    }
+
+    invariant waiting.sum() <= @fungi[player].purse.phosphorus
+
     plot = (@week + turn) % plot_count
     waiting[plot] = 0
     @hold_market(plot, waiting.sum())
@@ -340,6 +375,12 @@ spec fn has_recorded(ledger: Ledger, before: Ledger, buyer: Tree, who: Int, sale
 
 // `kept` is the units of the player's store that are set aside for trees that have yet to buy.
 fn World.hold_market(edit self, plot: Plot, kept: Size) {
+  // **No tree buys a unit that's set aside for another.** The earlier trees have left this one its
+  // units, and it leaves the later ones theirs.
+  proved require kept == kept_after(@set_aside, @week, turn_of(plot, @week))
+  proved require @set_aside[plot] + kept <= @fungi[player].purse.phosphorus
+  claim @fungi[player].purse.phosphorus >= kept
+
   spec buyer = old @trees[plot]
   spec made = exchange.sales_to(buyer, (old self).season(), old @fungi, [kept, 0, 0])
   claim @sales == old @sales + made
@@ -453,6 +494,10 @@ fn World.age_trees(edit self) {
       and every plot, tree in old @trees { has_aged(@trees[plot], tree, old @trees_planted) }
   }
 
+  claim if fills_plots(old @trees) {
+    every plot: Plot { pledge_has_lasted(self, old self, plot) }
+  }
+
   for plot in 0..plot_count { @age(plot) }
 }
 
@@ -462,6 +507,8 @@ fn World.age(edit self, plot: Plot) {
   claim @trees.size == (old @trees).size and @trees_planted >= old @trees_planted
   claim if fills_plots(old @trees) { fills_plots(@trees) }
   claim has_aged(@trees[plot], (old @trees)[plot], old @trees_planted)
+  claim pledge_has_lasted(self, old self, plot)
+  claim every other: Plot { other == plot or @pledges[other] == (old @pledges)[other] }
   claim every other in 0..@trees.size { other == plot or @trees[other] == (old @trees)[other] }
 
   season = @season()
