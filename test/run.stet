@@ -35,7 +35,9 @@ fn main() {
   terminal.add(".".bytes)
   wait_for(terminal, edit screen, "Spring 2,")
 
-  // The rest of a whole game, a week at a time.
+  // The rest of a whole game, a week at a time, on the market page with every pledge at its most.
+  terminal.add("c{"3ddddddddds".repeat(7)}".bytes)
+  wait_for(terminal, edit screen, "Pledge")
   terminal.add(".".repeat(275).bytes)
   wait_for(terminal, edit screen, "The last autumn is over")
   terminal.add("q".bytes)
