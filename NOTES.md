@@ -52,8 +52,8 @@ The market page
 - It shows the wood's top line and line of news, and each tree's name, height, sugar, wants, limit,
   favorite and prices, my pledge, my units set aside for it and sold to it last week, and what it paid
   me in the last 12 weeks. Those count weeks asleep too. A seedling has no pledge and no history.
-- My prices show at all of a tree's roots, with × for closed and brackets for not joined. A rival's
-  show where it's selling.
+- My prices show at all of a tree's roots, with × for closed and parentheses for not joined. A
+  rival's show where it's selling.
 - The line of news is fitted to 80 columns in any window. Its hints still name the wood's keys.
 - A digit sets my price at all of a tree's roots, joined or not, and at those it has yet to grow. `0`
   closes them all. Like any price, those stay for a seedling.
@@ -99,6 +99,7 @@ The ledger and the screen
   question about leaving and the end of the game cover all news.
 - All through autumn, the wood shows the next mushroom's price beside `f` on the line of keys, except
   while it asks about leaving. There's none in other seasons, or once the game is over.
+- The wood's line of keys names `c`, and closes up its gaps if it wouldn't otherwise fit.
 - Time stands still on the ledger, the market page and the help, and while the window is too small.
 - In a window of any size, `q` asks first once a week has passed, unless the game is over. Then `y`
   quits, even if there's no room to show the question, and any other key only keeps the game. The

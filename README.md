@@ -20,19 +20,39 @@ explains the symbols. Games aren't saved, so `q` asks before it ends one that's 
 | `f` | Raise a mushroom, in autumn, from a thread in the top row of soil. The bottom line shows its price |
 | `x`, `m` | Cut your own thread, or go to one that's cut off |
 | Space, `.`, `>` | Run or pause, pass one week, or change speed |
-| `l`, `?`, `q` | Ledger, help, quit |
+| `c`, `l`, `?`, `q` | Market page, ledger, help, quit |
 
 To begin, grow into a blue vein, Tab to a root and grow to that, and press Space. A low price wins a
 tree's favor, but veins run out, and a tree that you feed well will shade your other customers.
 Voles bite through shallow threads, so a loop is good insurance.
 
+The market page shows all seven trees, with everyone's prices and what each tree has paid you. There
+you can price a whole tree, and pledge it some units a week, which are set aside before any tree
+buys. If your store is short, the highest price is served first. A pledged tree still buys the
+cheapest first, and what it leaves is free for the trees after it. The wood flags it with ⚑.
+
+| Key on the market page | What it does |
+|-|-|
+| Up, down or `w`, `s` | Choose a tree |
+| `1` to `9`, `0` | Set your price at all its roots, even those it has yet to grow, or close them |
+| Right, left or `d`, `a` | Raise or lower its pledge, from 0 to 9 |
+| `.` | Pass one week |
+| `c` or Escape, `m` | Return to the wood, or go to a thread there that's cut off |
+
 ## What's proved
-- **Cheapest first.** At the moment of each sale, nothing better is on offer at that tree's roots:
-  nothing cheaper, and nothing as cheap from a partner with more favor. A tree buys no more than it
-  wants in that season, pays no more than its species' limit, and takes at most 2 units a week from
-  a fungus at each root, or 3 from its favorite. It stops only when it's full, or can't or won't pay
-  for what's left. Only pines buy in winter.
+- **Cheapest first.** At the moment of each sale, nothing better is on offer to that tree at its
+  roots: nothing cheaper, and nothing as cheap from a partner with more favor. A tree buys no more
+  than it wants in that season, pays no more than its species' limit, and takes at most 2 units a
+  week from a fungus at each root, or 3 from its favorite. It stops only when it's full, or can't or
+  won't pay for what's left on offer. Only pines buy in winter.
   How many units a tree wants, and that each tree gets its turn every week, are only tested.
+- **Pledges.** No more is set aside than your store holds, and no tree buys a unit that's set aside
+  for another. When a tree's turn comes, its own units are still in your store, and all that's held
+  back from it is what's set aside for the trees after it. Each tree gets the amount that NOTES.md
+  gives, unless the whole store is set aside, and then the highest price is served first, and equal
+  ones from the left. A pledge lasts through a week unless its tree dies, and a seedling has none.
+  That units are set aside after mining and sunlight, and the sums for the last 12 weeks, are only
+  tested.
 - **Fair trade.** Each sale is one whole unit at the price asked at that root. The tree loses exactly
   the sugar that the seller gains, and gains exactly the phosphorus that the seller loses. A tree
   that lives through a week ends it with the sugar that it had and made, up to the most that it can
@@ -70,10 +90,11 @@ and the proofs don't rule those out. They describe the calls that return.
 
 ## What's only tested
 src/week.tests compares every week of whole games with a plain version of the rules. That covers the
-turns to mine and to buy, growth, dying back, autumn leaves and the deaths of trees. Other tests
-cover light and shade, seedlings, the cost of new threads, voles, withering, how the rivals play, who
-wins, the keys and the screen.
+turns to mine and to buy, pledges, growth, dying back, autumn leaves and the deaths of trees. Other
+tests cover light and shade, seedlings, the cost of new threads, voles, withering, how the rivals
+play, who wins, the keys and the screen.
 
 src/view.tests tries drawn mixes of news, keys and window sizes. It checks that other news hides no
 death, unpaid upkeep or cut-off thread, that the price shown for a mushroom is what `f` takes, and
-that `q` needs a `y` to end a game that's under way.
+that `q` needs a `y` to end a game that's under way. It also checks that three whole games without
+`c` end as they did before there was a market page.
