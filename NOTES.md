@@ -1,7 +1,9 @@
 # Notes
 
 ## Open questions
-None.
+- Should a mushroom stop `u`? The ticket doesn't count `f` as a move, and rule 8 says that a point is
+  never lost. So for now `u` keeps the mushroom and takes back the move before it, and refuses only
+  if `f` would have raised nothing without that move.
 
 ## Rules that must always hold
 1. A tree never buys dearer phosphorus while cheaper is still on offer to it at its roots. Units that
@@ -18,6 +20,9 @@ None.
    of the window.
 10. The price shown for a mushroom is what `f` takes.
 11. No tree buys a unit that's set aside for another, and no more is set aside than my store holds.
+12. After `u`, the game goes on exactly as if that move had never been made.
+13. `u` never reaches into a week that has passed.
+14. Without `u`, a seed and its keys give the same game as they did before there was a `u`.
 
 ## Other rules
 Trading
@@ -54,12 +59,25 @@ The market page
   me in the last 12 weeks. Those count weeks asleep too. A seedling has no pledge and no history.
 - My prices show at all of a tree's roots, with × for closed and parentheses for not joined. A
   rival's show where it's selling.
-- The line of news is fitted to 80 columns in any window. Its hints still name the wood's keys.
+- The line of news is fitted to 80 columns in any window. Its news is the wood's, but a hint names
+  only keys that work on this page, or says to go back to the wood first.
 - A digit sets my price at all of a tree's roots, joined or not, and at those it has yet to grow. `0`
   closes them all. Like any price, those stay for a seedling.
 - `.` passes a week and stays on the page, unless that ends the game. `m` returns to the wood and
   goes to a break, or says there that there's none.
 - Once the game is over, I can open the page, choose a tree and leave by `m`, but change nothing.
+
+Taking a move back
+- A move is one press of a key that grew, mended or cut a thread, or changed a price or a pledge. A
+  key that was refused, or left things as they were, isn't one, and `u` doesn't try it again.
+- In the wood and on the market page, `u` takes back my last move of this week, made on either, and
+  gives back what it cost. Pressed again, it goes on as far as the start of the week. There's no redo.
+- Raising a mushroom isn't a move. One that was raised after the move stays paid for, and stands where
+  `f` would have put it without that move. If `f` would have had no thread for it, the move stands,
+  and so do those before it.
+- When `u` can't take a move back, it changes nothing, and the line of news says why. Once the game
+  is over, it does nothing.
+- The page, the cursor, the chosen tree, the pause, the speed and the week's clock stay as they are.
 
 Threads
 - Threads of one fungus join where their cells share a side. Different fungi can share a cell, and
