@@ -776,6 +776,25 @@ test "without c, a seed and its keys give the game that they always have" {
   expect sugar_and_scores(99) == [(1047, 3), (153, 64), (46, 82)]
 }
 
+// Plays a whole game that also cuts, and prices and pledges on the market page.
+fn ending_with_market(seed: u32) -> List<(Int, Int)> {
+  var game = Game.new(seed)
+  _ = game.type_keys("wa\rdd\rwww\r")
+  for turn in 0..calendar.total_weeks / 6 {
+    _ = game.type_keys("\t\r+c{3 + turn % 4}ddaw{turn % 7}...csss\rxm\rf...")
+  }
+
+  game.app.world.fungi.map(one => (Int(one.purse.sugar), Int(one.score)))
+}
+
+// These endings were recorded before a move could be taken back.
+test "without u, a seed and its keys give the game that they always have" {
+  set_time_limit(120s)
+
+  expect ending_with_market(11) == [(110, 1), (184, 65), (12, 91)]
+  expect ending_with_market(28) == [(238, 3), (67, 75), (117, 65)]
+}
+
 // Joins a root of the third tree and one of the fourth, and opens the market page on the fourth.
 fn Game.at_market(seed: u32) -> Game {
   var game = Game.new(seed)
