@@ -1,11 +1,12 @@
 // The state of the interface, and what the player can do. It knows nothing of keys or the screen.
 import ./fungus { Fungus, Refusal }
 import ./grid { Cell }
+import ./history { History, Move }
 import ./market { Price }
 import ./pledge { Pledge }
 import ./rival
 import ./soil { Plan }
-import ./tree { Plot, root_sites }
+import ./tree { Plot }
 import ./world { World, player }
 
 // A tick is one frame of animation.
@@ -21,6 +22,7 @@ pub type Page = wood | market | ledger | help
 pub data App {
   seed: u32,
   world: World,
+  history: History = History.new(),
   cursor: Cell,
   page: Page = :help,
   is_leaving: Bool = false,  // whether it's asking about leaving
@@ -50,6 +52,7 @@ pub fn App.next_week(edit self) {
   if @world.is_over() { return }
   @ticks_this_week = 0
   @complaint.clear()
+  @history = History.new()
   rival.play_week(edit @world)
   if @world.is_over() { @open(:ledger) }
 }
@@ -108,12 +111,22 @@ pub fn App.visit_break(edit self) {
 // The threads that would reach the cursor. It's none on a stone.
 pub fn App.plan(self) -> Plan? { @world.soil.survey(@me().network).plan(@cursor) }
 
-pub fn App.grow(edit self) {
-  @world.grow(player, @cursor) catch refusal { @refuse(refusal) }
+fn App.make(edit self, move: Move) {
+  @history.make(edit @world, move) catch refusal { @refuse(refusal) }
 }
 
+pub fn App.take_back(edit self) {
+  @history.take_back(edit @world) catch obstacle {
+    @complaint = match obstacle {
+      :no_move => "There's nothing to take back this week."
+    }
+  }
+}
+
+pub fn App.grow(edit self) { @make(:grow(@cursor)) }
+
 pub fn App.fruit(edit self) {
-  @world.fruit(player, @cursor) catch refusal { @refuse(refusal) }
+  @history.fruit(edit @world, @cursor) catch refusal { @refuse(refusal) }
 }
 
 fn App.refuse(edit self, refusal: Refusal) {
@@ -121,33 +134,27 @@ fn App.refuse(edit self, refusal: Refusal) {
     :stone => "Nothing grows through stone."
     :already_joined => "You're here already. Move the cursor to where you want to grow."
     :costs(sugar) => "That costs {sugar} sugar, and you have {@me().purse.sugar}."
+    :no_thread => "You have no thread to cut here."
     :not_autumn => "Mushrooms only come up in autumn."
     :no_surface => "Each mushroom needs a joined thread of its own in the top row of soil."
   }
 }
 
-pub fn App.cut(edit self) {
-  if not @world.fungi[player].network.sever(@cursor) {
-    @complaint = "You have no thread to cut here."
-  }
-}
+pub fn App.cut(edit self) { @make(:cut(@cursor)) }
 
 pub fn App.ask(edit self, price: Price?) {
   if @world.root_owner(@cursor) is none {
     @complaint = "Prices are set at roots. Tab goes to the next one."
   } else {
-    @world.ask(player, @cursor, price)
+    @make(:price_root(@cursor, price))
   }
 }
 
-// This includes the roots that the chosen tree has yet to grow.
-pub fn App.price_tree(edit self, price: Price?) {
-  for root in root_sites(@chosen) { @world.ask(player, root, price) }
-}
+pub fn App.price_tree(edit self, price: Price?) { @make(:price_tree(@chosen, price)) }
 
 // Moves the chosen tree's pledge by a step, as far as the ends of its range.
 pub fn App.nudge_pledge(edit self, step: Int) {
-  if Pledge.of(@world.pledges[@chosen] + step) is some(units) { @world.pledges[@chosen] = units }
+  if Pledge.of(@world.pledges[@chosen] + step) is some(units) { @make(:pledge(@chosen, units)) }
 }
 
 // Moves the price by a step, as far as the ends of its range. A closed root opens again.

@@ -32,7 +32,7 @@ pub data Fungus {
   score: Size = 0,               // all the mushrooms that it has raised
 }
 
-pub type Refusal = stone | already_joined | costs(Size) | not_autumn | no_surface
+pub type Refusal = stone | already_joined | costs(Size) | no_thread | not_autumn | no_surface
 
 pub fn Fungus.new(heart: Cell) -> Fungus {
   claim result.unexplained() == 0

@@ -88,6 +88,7 @@ fn press_in_market(edit app: App, key: Key) {
     _ if app.world.is_over() => {}
     :left | :char('a') => app.nudge_pledge(-1)
     :right | :char('d') => app.nudge_pledge(1)
+    :char('u') => app.take_back()
     :char('.') => app.next_week()
     :char(char) => if char.to_digit(10) is some(digit) { app.price_tree(Price.of(digit)) }
     else => {}
@@ -110,6 +111,7 @@ fn press_in_wood(edit app: App, key: Key, mods: Mods) {
     :enter => app.grow()
     :char('x') => app.cut()
     :char('f') => app.fruit()
+    :char('u') => app.take_back()
     :char('+' | '=') => app.nudge_price(1)
     :char('-') => app.nudge_price(-1)
     :char(' ') => app.is_paused = not app.is_paused

@@ -1073,3 +1073,128 @@ test "the help explains the market page, down to its last line" {
   expect help.contains("the market page") and help.contains("pledge ⚑")
   expect help.contains("so that others can't buy first") and help.contains("Enter go to the wood")
 }
+
+// Joins a root of Oak 3 for 9 sugar and one of Oak 4 for 5, and leaves the cursor on the second.
+fn Game.at_oaks() -> Game {
+  var game = Game.new(28)
+  _ = game.type_keys("wa\rdd\r")
+  game
+}
+
+fn Game.threads(self) -> Size { grid.all.count(cell => @app.me().network.has(cell)) }
+
+test "u takes back a costly slip, and leaves no trace of it in the ledger" {
+  var game = Game.new(28)
+  expect game.type_keys("w" + "a".repeat(12) + "\r").contains("Sugar 24 ")
+
+  screen = game.type_keys("u")
+  expect screen.contains("Sugar 80 ") and game.threads() == 1
+  expect screen.contains("Hazel 1,") and screen.contains("Grow for 56")
+
+  ledger = game.type_keys("l")
+  expect ledger.contains("no partnerships yet") and ledger.contains("Out: 0 on threads")
+}
+
+test "u passes over a refused key, and goes back as far as the start of the week" {
+  var game = Game.at_oaks()
+  second = game.app.cursor
+  expect game.type_keys("\r").contains("here already")
+  expect game.type_keys("u").contains("Sugar 71 ")
+  expect game.app.me().network.is_joined(second - 2) and not game.app.me().network.has(second)
+  expect game.type_keys("u").contains("Sugar 80 ")
+
+  screen = game.type_keys("u")
+  expect screen.contains("Sugar 80 ") and news_line(screen).contains("nothing to take back")
+}
+
+test "u takes back a cut" {
+  var game = Game.at_oaks(), left_cut = Game.at_oaks()
+  expect game.type_keys("ax").contains("2 threads are cut off")
+
+  screen = game.type_keys("u")
+  expect screen.contains("Sugar 66 ") and not screen.contains("cut off")
+  expect game.type_keys(".").contains("Sugar 75 ")
+  expect left_cut.type_keys("ax.").contains("Sugar 67 ")
+}
+
+test "u takes back a mend, but not last week's cut" {
+  var game = Game.at_oaks()
+  broken = game.type_keys("ax.m")
+  cut_off = game.app.me().network.cut_off_cells()
+  expect broken.contains("Spring 2,") and broken.contains("Sugar 67 ") and cut_off.size == 2
+  expect game.type_keys("\r").contains("Sugar 63 ")
+  expect game.type_keys("u") == broken
+
+  screen = game.type_keys("u")
+  expect screen.contains("Sugar 67 ") and screen.contains("nothing to take back")
+  expect game.app.me().network.cut_off_cells() == cut_off
+}
+
+test "u on the market page takes back a tree's price, and then one that was set in the wood" {
+  var game = Game.at_oaks()
+  expect listing(game.type_keys("6c2"), 3).prices.starts_with("You (2)/2 ")
+
+  screen = game.type_keys("u")
+  expect chosen_name(screen) == "Oak 4" and listing(screen, 3).prices.starts_with("You (4)/6 ")
+  expect listing(game.type_keys("u"), 3).prices.starts_with("You (4)/4 ")
+}
+
+test "u in the wood takes back a pledge, past a price that changed nothing" {
+  var game = Game.at_oaks(), kept = Game.at_oaks()
+  screen = game.type_keys("c7dd7cu")
+  expect screen.contains("⚑1") and screen.contains("You 7 ")
+  expect game.type_keys(".").contains("Sugar 78 ")
+  expect kept.type_keys("c7dd7c.").contains("Sugar 81 ")
+}
+
+test "the moves of a week that the clock has passed stand" {
+  var game = Game.at_oaks()
+  _ = game.type_keys(" ")
+  game.wait(18)
+  screen = game.type_keys(" u")
+  expect screen.contains("Spring 2,") and screen.contains("Sugar 75 ") and game.threads() == 4
+  expect news_line(screen).contains("nothing to take back")
+}
+
+test "u leaves the clock running at its speed, and doesn't put off the week's end" {
+  var game = Game.at_oaks()
+  _ = game.type_keys(" >")
+  game.wait(4)
+  expect game.type_keys("u").contains("Sugar 71 ")
+  game.wait(1)
+  expect game.app.world.week == 1
+}
+
+test "u takes nothing back on the ledger or the help, as an answer, or in a small window" {
+  var game = Game.at_oaks()
+  _ = game.type_keys(".7")
+  (keys, size) = each(("l", (80, 24)), ("?", (80, 24)), ("q", (80, 24)), ("", (60, 20)))
+  _ = game.type_keys(keys)
+  game.session.resize(size)
+  _ = game.type_keys("u")
+  expect game.app.me().asks[game.app.cursor] == 7
+
+  game.session.resize((80, 24))
+  expect game.type_keys("\x1bu").contains("You 4 ")
+}
+
+test "u does nothing once the game is over, and doesn't reach it from the next" {
+  var game = Game.at_oaks()
+  _ = game.finish(0)
+  ended = game.type_keys(each("l", "lc"))
+  expect game.type_keys("u") == ended
+  expect game.type_keys("nu").contains("nothing to take back") and game.threads() == 1
+}
+
+// It's autumn, with 91 sugar, and the last move grew the only thread in the top row.
+fn Game.in_autumn() -> Game {
+  var game = Game.new(3)
+  _ = game.type_keys(".".repeat(24) + "wwww\r")
+  game
+}
+
+test "u doesn't take back a mushroom, or the thread that it needs" {
+  var game = Game.in_autumn()
+  expect game.type_keys("fu").contains("Sugar 61 ")
+  expect game.app.me().score == 1 and game.threads() == 5
+}
