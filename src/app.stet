@@ -119,6 +119,7 @@ pub fn App.take_back(edit self) {
   @history.take_back(edit @world) catch obstacle {
     @complaint = match obstacle {
       :no_move => "There's nothing to take back this week."
+      :mushroom => "That move can't be taken back, since a mushroom needs its threads."
     }
   }
 }

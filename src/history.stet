@@ -16,13 +16,18 @@ pub type Move =
 // All that a move can change.
 data Position { fungus: Fungus, pledges: [Pledge; plot_count] }
 
-// The interface copies this at every key and tick, so the positions are shared.
+// How things stood before a move, and how many of this week's mushrooms were up by then. The
+// interface copies its state at every key and tick, so the position is shared.
+data Checkpoint { position: Frozen<Position>, mushrooms: Size }
+
+// Both lists have the latest last.
 pub type History {
-  positions: List<Frozen<Position>> = [],  // the one before each move, the latest last
+  checkpoints: List<Checkpoint> = [],
+  mushrooms: List<Cell> = [],  // the cell that each was asked for near
 }
 
 // Why a move can't be taken back.
-pub type Obstacle = no_move
+pub type Obstacle = no_move | mushroom
 
 pub fn History.new() -> History { History {} }
 
@@ -44,16 +49,26 @@ fn apply(edit world: World, move: Move) {
 pub fn History.make(edit self, edit world: World, move: Move) {
   before = position_in(world)
   apply(edit world, move)
-  if position_in(world) != before { @positions.push(Frozen.of(before)) }
+  if position_in(world) != before {
+    @checkpoints.push(Checkpoint { position: Frozen.of(before), mushrooms: @mushrooms.size })
+  }
 }
 
-// A point is never lost, so the moves before a mushroom stand.
+// This isn't a move, since a point is never lost.
 pub fn History.fruit(edit self, edit world: World, near: Cell) {
   world.fruit(player, near)
-  @positions.clear()
+  @mushrooms.push(near)
 }
 
+// Goes back to before the last move, and raises again any mushrooms that came after it. If one of
+// those can't do without the move, nothing changes.
 pub fn History.take_back(edit self, edit world: World) {
-  before = @positions.pop() else fail Obstacle.no_move
-  (world.fungi[player], world.pledges) = (before.fungus, before.pledges)
+  last = @checkpoints.last() else fail Obstacle.no_move
+  var me = last.position.fungus
+  for near in @mushrooms[last.mushrooms..] {
+    me.fruit(world.season(), near) catch _ { fail Obstacle.mushroom }
+  }
+
+  (world.fungi[player], world.pledges) = (me, last.position.pledges)
+  _ = @checkpoints.pop()
 }

@@ -1195,6 +1195,39 @@ fn Game.in_autumn() -> Game {
 
 test "u doesn't take back a mushroom, or the thread that it needs" {
   var game = Game.in_autumn()
-  expect game.type_keys("fu").contains("Sugar 61 ")
+  screen = game.type_keys("fu")
+  expect screen.contains("Sugar 61 ") and news_line(screen).contains("a mushroom needs its threads")
   expect game.app.me().score == 1 and game.threads() == 5
+  expect game.type_keys("u") == screen
+}
+
+test "u takes back the moves on both sides of a mushroom that doesn't need them" {
+  var game = Game.in_autumn(), plain = Game.in_autumn()
+  _ = game.type_keys(".c7dcd\rafx" + "uuuu")
+  expect game.type_keys("") == plain.type_keys(".f")
+  expect game.app.me() == plain.app.me() and game.app.me().score == 1
+  expect game.app.world.pledges.sum() == 0
+  expect game.type_keys("u").contains("nothing to take back")
+}
+
+test "a mushroom on a thread that's taken back stands where f would have put it" {
+  var game = Game.in_autumn(), plain = Game.in_autumn()
+  _ = game.type_keys("d\rf")
+  expect game.app.me().mushrooms == [18]
+  expect game.type_keys("u") == plain.type_keys("df")
+  expect game.app.me().mushrooms == [17] and game.app.me() == plain.app.me()
+}
+
+test "a thread stands if only the second of two mushrooms needs it" {
+  var game = Game.in_autumn()
+  _ = game.type_keys("d\rff")
+  before = copy game.app.me()
+  expect game.type_keys("u").contains("a mushroom needs its threads")
+  expect game.app.me() == before and before.score == 2
+}
+
+test "u doesn't raise a mushroom that was refused for want of the sugar that it gives back" {
+  var game = Game.in_autumn()
+  expect game.type_keys("d".repeat(22) + "\rf").contains("That costs 30 sugar")
+  expect game.type_keys("u").contains("Sugar 91 ") and game.app.me().score == 0
 }
