@@ -1,4 +1,5 @@
 // A Session runs the view with no terminal.
+import random
 import ./calendar
 import ./market { Sale }
 import ./pledge
@@ -325,7 +326,7 @@ test "no keys or window size break the screen, or the player's ledger" (
   seed: u32,
   steps: List<Step>,
 ) {
-  keys = "wasdd\t\t\r\r\r019+-xmflcc.?n> \x1b".char_list()
+  keys = "wasdd\t\t\r\r\r019+-xmflcc.?n> \x1buu".char_list()
   var game = Game { app: App.new(seed) }
   for step in steps.first_items(20) {
     match step {
@@ -1230,4 +1231,103 @@ test "u doesn't raise a mushroom that was refused for want of the sugar that it 
   var game = Game.in_autumn()
   expect game.type_keys("d".repeat(22) + "\rf").contains("That costs 30 sugar")
   expect game.type_keys("u").contains("Sugar 91 ") and game.app.me().score == 0
+}
+
+// A key, and all that decides what it acts on.
+data Stroke { page: Page, cursor: grid.Cell, chosen: tree.Plot, key: Key }
+
+// The wood after these keys, none of which is u.
+fn replayed(start: world.World, strokes: [Stroke]) -> world.World {
+  var app = App { seed: 0, world: start, cursor: 0 }
+  for stroke in strokes {
+    (app.page, app.cursor, app.chosen) = (stroke.page, stroke.cursor, stroke.chosen)
+    _ = press(edit app, stroke.key, :plain, true)
+  }
+
+  app.world
+}
+
+fn is_same_wood(a: world.World, b: world.World) -> Bool {
+  (a.week, a.pledges) == (b.week, b.pledges)
+    and a.fungi == b.fungi
+    and a.fungi[player].ledger.accounts.keys() == b.fungi[player].ledger.accounts.keys()
+    and a.trees == b.trees
+    and a.soil == b.soil
+    and a.news == b.news
+    and a.rng.stand_in() == b.rng.stand_in()
+}
+
+type Outcome = taken_back | past_mushroom | needed | nothing
+
+// Presses random keys from the middle of an autumn. Each u has to leave the wood that the week's
+// keys would have made without the last move. Returns what came of each.
+fn check_against_replay(seed: u32, key_count: Size) -> List<Outcome> {
+  var app = App { ..App.new(seed), page: :wood }, rng = random.new(seed), outcomes = List<Outcome>()
+  (app.world.week, app.world.fungi[player].purse.sugar) = (30, 2000)
+  for column in [17, 22] {
+    app.world.grow(player, grid.at(column, 0)) catch _ { panic("it can pay") }
+  }
+
+  var start = copy app.world, strokes = List<Stroke>()
+
+  keys = "asd\t\r\r\r\r\rxxmffff074+- >uuuuuu".char_list()
+  for _ in 0..key_count {
+    // Keeping to a few cells by the surface makes moves and mushrooms depend on each other.
+    if rng.chance(0.5) { app.cursor = grid.at(rng.between(15, 19), rng.below(2)) }
+    app.page = if rng.chance(0.2) { :market } else { :wood }
+    char = if rng.chance(0.04) { '.' } else { keys[rng.below(keys.size)] }
+    key: Key = match char {
+      '\t' => :tab
+      '\r' => :enter
+      else => :char(char)
+    }
+
+    before = copy app
+    _ = press(edit app, key, :plain, true)
+    if char == '.' {
+      (start, strokes) = (app.world, [])
+    } else if char != 'u' {
+      if not is_same_wood(app.world, before.world) {
+        strokes.push(Stroke {
+          page: before.page,
+          cursor: before.cursor,
+          chosen: before.chosen,
+          key,
+        })
+      }
+    } else {
+      outcome = drop_last_move(start, edit strokes, before.me().score)
+      expect is_same_wood(app.world, replayed(start, strokes))
+      expect app.complaint.is_empty() == (outcome is :taken_back | :past_mushroom)
+      expect (app.page, app.cursor, app.chosen) == (before.page, before.cursor, before.chosen)
+      expect (app.is_paused, app.pace) == (before.is_paused, before.pace)
+      outcomes.push(outcome)
+    }
+
+    expect app.me().score >= before.me().score
+  }
+
+  outcomes
+}
+
+// Leaves the strokes alone if there's no move among them, or if it would cost a point.
+fn drop_last_move(start: world.World, edit strokes: List<Stroke>, score: Size) -> Outcome {
+  last = strokes.find_last_where(stroke => stroke.key != :char('f')) else return :nothing
+  without = strokes[..last] + strokes[last + 1..]
+  if replayed(start, without).fungi[player].score < score { return :needed }
+  strokes = without
+  if last < strokes.size { :past_mushroom } else { :taken_back }
+}
+
+test "after u, the wood is as if that move had never been made" (seed: u32) {
+  set_time_limit(120s)
+
+  _ = check_against_replay(seed, 120)
+}
+
+test "the random keys reach every outcome of u" {
+  set_time_limit(120s)
+
+  outcomes = [1, 2, 3, 4, 5, 6].flat_map(seed => check_against_replay(u32(seed), 120))
+  expect Outcome.all.all(outcome => outcomes.has(outcome))
 }
