@@ -1331,3 +1331,9 @@ test "the random keys reach every outcome of u" {
   outcomes = [1, 2, 3, 4, 5, 6].flat_map(seed => check_against_replay(u32(seed), 120))
   expect Outcome.all.all(outcome => outcomes.has(outcome))
 }
+
+test "the help names u, and still has the keys that share a line to make room" {
+  help = screen_after("?")
+  expect words_of_line(help, "1-9, + -").ends_with(" u take back a move")
+  expect words_of_line(help, "f ").ends_with(" l, ? ledger, this page")
+}

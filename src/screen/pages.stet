@@ -104,8 +104,8 @@ const keys = [
   ("Arrows, wasd", "move the cursor", "Space", "run or pause"),
   ("Tab, Shift-Tab", "go to the next root", ".", "pass one week"),
   ("Enter", "grow threads to the cursor", ">", "fast or slow"),
-  ("1-9, + -", "set a root's price (0 closes)", "l", "ledger"),
-  ("f", "raise a mushroom", "?", "this page"),
+  ("1-9, + -", "set a root's price (0 closes)", "u", "take back a move"),
+  ("f", "raise a mushroom", "l, ?", "ledger, this page"),
   ("x, m", "cut a thread, find a break", "q", "quit"),
 ]
 
