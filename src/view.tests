@@ -853,7 +853,14 @@ test "the market page has the wood's top line and news, and every tree's figures
   var game = crowd.game()
   wood = game.type_keys(".").lines().map(line => Text(line))
   screen = game.type_keys("c")
-  expect screen.lines()[0] == wood[0] and screen.lines()[22] == wood[22]
+  expect screen.lines()[0] == wood[0]
+
+  // Only a hint may differ, and it shows only when there's no news.
+  has_news = game.app.world.news.any(news => news.age(game.app.world.week) < 3)
+  if has_news or not game.app.me().network.cut_off_cells().is_empty() {
+    expect screen.lines()[22] == wood[22]
+  }
+
   for one in game.app.world.trees {
     shown = listing(screen, one.plot)
     wanted = one.demand(game.app.world.season()).units
@@ -1336,4 +1343,48 @@ test "the help names u, and still has the keys that share a line to make room" {
   help = screen_after("?")
   expect words_of_line(help, "1-9, + -").ends_with(" u take back a move")
   expect words_of_line(help, "f ").ends_with(" l, ? ledger, this page")
+}
+
+// The hint in the wood, and then on the market page.
+fn Game.hints(edit self) -> (Text, Text) {
+  in_wood = news_line(@type_keys(""))
+  (in_wood, @type_keys("c").lines()[22].trim())
+}
+
+test "the market page's hint doesn't say to press Space, and the wood's still does" {
+  var game = Game.at_oaks()
+  expect game.type_keys("c").contains("Paused. Press . to pass one week, or c to go back")
+  expect news_line(game.type_keys("c"))
+    == "Paused. Space lets the weeks run, and . passes just one."
+}
+
+test "a hint on the market page names only keys that work there, and fits" {
+  var seen = Set<Text>()
+  for (keys, week, store) in [
+    ("", 0, 0),
+    ("wa\r", 0, 0),
+    ("wa\r", 24, 40),
+    ("wa\r", 0, 40),
+    ("wa\r ", 36, 40),
+    ("wa\rdd\r ", 0, 0),
+    ("wa\r ", 0, 40),
+  ] {
+    var game = Game.new(28)
+    _ = game.type_keys(keys)
+    edit wood = game.app.world
+    (wood.week, wood.fungi[player].purse.phosphorus) = (week, store)
+    wood.fungi[player].mushrooms = List.filled_by(grid.columns - 1, column => column)
+    if keys == "wa\r" { wood.soil.deposits = [0; grid.cell_count] }
+
+    (in_wood, on_page) = game.hints()
+    words = on_page.split_in(ascii_set(" ,.:")).list()
+    expect not ["Space", "Tab", "Enter", "f", "x", ">"].any(key => words.has(key))
+    expect on_page.words().first() == in_wood.words().first() and on_page.ends_with(".")
+    expect game.lines_in(80) == game.lines_in(119)
+    if week == 24 { expect on_page.contains("for 420 sugar") }
+    seen.add(in_wood)
+  }
+
+  // That was every hint.
+  expect seen.size == 7
 }

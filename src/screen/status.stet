@@ -169,23 +169,47 @@ fn announcement(event: Event) -> Run {
   }
 }
 
-fn hint(app: App) -> Text {
+type Advice = find_customer | find_phosphorus | fruit | paused | winter | sold_out | set_price
+
+fn advice(app: App) -> Advice {
   me = app.me()
   roots = app.world.trees.flat_map(tree => tree.roots())
   is_mining = me.network.joined_cells().any(cell => app.world.soil.deposits[cell] >= 4)
   if not roots.any(root => me.network.is_joined(root)) {
-    "Find a customer: Tab goes to a root, and Enter grows a thread to it."
+    :find_customer
   } else if not is_mining and me.purse.phosphorus < max_phosphorus / 2 {
-    "You need phosphorus: move to a blue vein, and press Enter."
+    :find_phosphorus
   } else if app.world.season() == :autumn {
-    "Autumn! Press f to raise a mushroom for {me.mushroom_cost()} sugar. The most mushrooms wins."
+    :fruit
   } else if app.is_paused {
-    "Paused. Space lets the weeks run, and . passes just one."
+    :paused
   } else if app.world.season() == :winter {
-    "Only pines trade in winter. Press > to hurry, or x to prune a spent thread."
+    :winter
   } else if me.purse.phosphorus == 0 {
-    "You're selling all that you mine. Dig more, or ask more."
+    :sold_out
   } else {
-    "Trees buy the cheapest first. Press 1 to 9 at a root to set your price."
+    :set_price
+  }
+}
+
+// On the market page, a hint names only keys that work there.
+fn hint(app: App) -> Text {
+  cost = app.me().mushroom_cost()
+  match (advice(app), app.page) {
+    (:find_customer, :market) =>
+      "Find a customer: press c to go back to the wood, and grow a thread to a root."
+    (:find_customer, _) => "Find a customer: Tab goes to a root, and Enter grows a thread to it."
+    (:find_phosphorus, :market) =>
+      "You need phosphorus: press c to go back to the wood, and grow to a blue vein."
+    (:find_phosphorus, _) => "You need phosphorus: move to a blue vein, and press Enter."
+    (:fruit, :market) =>
+      "Autumn! Press c to go back to the wood, and raise a mushroom for {cost} sugar."
+    (:fruit, _) => "Autumn! Press f to raise a mushroom for {cost} sugar. The most mushrooms wins."
+    (:paused, :market) => "Paused. Press . to pass one week, or c to go back to the wood."
+    (:paused, _) => "Paused. Space lets the weeks run, and . passes just one."
+    (:winter, :market) => "Only pines trade in winter. Press . to pass one week."
+    (:winter, _) => "Only pines trade in winter. Press > to hurry, or x to prune a spent thread."
+    (:sold_out, _) => "You're selling all that you mine. Dig more, or ask more."
+    (:set_price, _) => "Trees buy the cheapest first. Press 1 to 9 at a root to set your price."
   }
 }
