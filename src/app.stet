@@ -43,12 +43,17 @@ pub fn App.new(seed: u32) -> App {
 pub fn App.me(self) -> read Fungus { @world.fungi[player] }
 
 pub fn App.tick(edit self) {
+  claim @world.week == old @world.week or @history.moves() == 0
+
   @ticks += 1
   @ticks_this_week += 1
   if @ticks_this_week >= @pace.ticks_per_week { @next_week() }
 }
 
 pub fn App.next_week(edit self) {
+  // **Once a week passes, its moves stand.**
+  claim @world.week == old @world.week or @history.moves() == 0
+
   if @world.is_over() { return }
   @ticks_this_week = 0
   @complaint.clear()
@@ -116,6 +121,8 @@ fn App.make(edit self, move: Move) {
 }
 
 pub fn App.take_back(edit self) {
+  claim identical(self, App { ..old self, world: @world, history: @history, complaint: @complaint })
+
   @history.take_back(edit @world) catch obstacle {
     @complaint = match obstacle {
       :no_move => "There's nothing to take back this week."

@@ -1,10 +1,11 @@
 // The player's moves of this week, and how they're taken back.
+import ./calendar { Season }
 import ./fungus { Fungus, Refusal }
 import ./grid { Cell }
 import ./market { Price }
 import ./pledge { Pledge }
 import ./tree { Plot, plot_count, root_sites }
-import ./world { World, player }
+import ./world { World, is_conserved, is_own_move, player }
 
 pub type Move =
   | grow(Cell)
@@ -29,13 +30,51 @@ pub type History {
 // Why a move can't be taken back.
 pub type Obstacle = no_move | mushroom
 
-pub fn History.new() -> History { History {} }
+pub fn History.new() -> History {
+  claim result.moves() == 0
+
+  History {}
+}
+
+pub spec fn History.moves(self) -> Int { @checkpoints.size }
+
+// Whether `now` has the books of `before`, apart from moves and `raised` more mushrooms.
+spec fn follows(now: Fungus, before: Fungus, raised: Int) -> Bool {
+  raised >= 0
+    and now.score == before.score + raised
+    and now.mushrooms.size == before.mushrooms.size + raised
+    and now.ledger.fruiting - price_of(now.mushrooms.size)
+      == before.ledger.fruiting - price_of(before.mushrooms.size)
+    and now.unexplained() == before.unexplained()
+    and now.purse.phosphorus == before.purse.phosphorus
+}
+
+// What this many mushrooms cost in one autumn: 30 for the first, and 10 more for each after it.
+spec fn price_of(mushrooms: Int) -> Int { 30 * mushrooms + 5 * mushrooms * (mushrooms - 1) }
+
+// Whether this history could have led to the world. An empty one fits any, and each method keeps it
+// true.
+pub spec fn History.fits(self, world: World) -> Bool {
+  every point in @checkpoints {
+    follows(world.fungi[player], point.position.fungus, @mushrooms.size - point.mushrooms)
+  }
+}
+
+// Whether nothing has changed but the player's fungus and pledges. So the week is the same, and so
+// are the trees, the soil, the rivals and the luck to come.
+pub spec fn is_players_move(world: World, before: World) -> Bool {
+  is_own_move(world, World { ..before, pledges: world.pledges }, player)
+}
 
 fn position_in(world: World) -> Position {
   Position { fungus: world.fungi[player], pledges: world.pledges }
 }
 
 fn apply(edit world: World, move: Move) {
+  claim is_players_move(world, old world)
+  claim follows(world.fungi[player], (old world).fungi[player], 0)
+  claim if fails { identical(world, old world) }
+
   match move {
     :grow(target) => world.grow(player, target)
     :cut(cell) => if not world.fungi[player].network.sever(cell) { fail Refusal.no_thread }
@@ -47,6 +86,15 @@ fn apply(edit world: World, move: Move) {
 
 // Makes a move, and remembers it unless it's refused or leaves things as they were.
 pub fn History.make(edit self, edit world: World, move: Move) {
+  claim is_conserved(world, old world) and is_players_move(world, old world)
+  claim if (old self).fits(old world) { @fits(world) }
+  claim if fails { identical(world, old world) }
+  claim if position_in(world) == position_in(old world) {
+    identical(self, old self)
+  } else {
+    @moves() == (old self).moves() + 1
+  }
+
   before = position_in(world)
   apply(edit world, move)
   if position_in(world) != before {
@@ -56,19 +104,94 @@ pub fn History.make(edit self, edit world: World, move: Move) {
 
 // This isn't a move, since a point is never lost.
 pub fn History.fruit(edit self, edit world: World, near: Cell) {
+  claim if (old self).fits(old world) { @fits(world) }
+
   world.fruit(player, near)
   @mushrooms.push(near)
+}
+
+// Returns none if it can't raise one.
+fn with_mushroom(take fungus: Fungus, season: Season, near: Cell) -> Fungus? {
+  fungus.fruit(season, near) catch _ { return none }
+  fungus
+}
+
+// The fungus after it has raised a mushroom near each of these cells, if it can.
+spec fn with_mushrooms(fungus: Fungus, season: Season, cells: [Cell]) -> Fungus? {
+  near = cells.last() else return fungus
+  with_mushroom(try with_mushrooms(fungus, season, cells[..cells.size - 1]), season, near)
 }
 
 // Goes back to before the last move, and raises again any mushrooms that came after it. If one of
 // those can't do without the move, nothing changes.
 pub fn History.take_back(edit self, edit world: World) {
+  claim is_players_move(world, old world)
+  claim if (old self).moves() == 0 { fails }
+  claim if fails {
+    identical(world, old world) and identical(self, old self)
+  } else {
+    @moves() == (old self).moves() - 1
+  }
+
+  claim if succeeds and (old @checkpoints).last() is some(point) {
+    identical(
+      some(world.fungi[player]),
+      with_mushrooms(point.position.fungus, world.season(), @mushrooms[point.mushrooms..]),
+    )
+  }
+
+  // **The books balance,** and no point is lost or gained.
+  claim if (old self).fits(old world) {
+    @fits(world)
+      and is_conserved(world, old world)
+      and world.fungi[player].score == (old world).fungi[player].score
+  }
+
   last = @checkpoints.last() else fail Obstacle.no_move
   var me = last.position.fungus
-  for near in @mushrooms[last.mushrooms..] {
-    me.fruit(world.season(), near) catch _ { fail Obstacle.mushroom }
+  for raised, near in @mushrooms[last.mushrooms..] {
+    invariant follows(me, last.position.fungus, raised)
+    invariant identical(
+      some(me),
+      with_mushrooms(last.position.fungus, world.season(), @mushrooms[last.mushrooms..][..raised]),
+    )
+
+    me = with_mushroom(me, world.season(), near) else fail Obstacle.mushroom
   }
 
   (world.fungi[player], world.pledges) = (me, last.position.pledges)
   _ = @checkpoints.pop()
+}
+
+// **As if it had never been made.** Any move can be taken back at once. That restores the whole
+// world, and the history too, so the move before it is next.
+pub fn leaves_no_trace(history: History, world: World, move: Move) -> ProofOnly<Bool> {
+  claim result
+
+  var past = copy history, wood = copy world
+  past.make(edit wood, move) catch _ {}
+  if past.checkpoints.size == history.checkpoints.size { return proof_only(true) }
+  past.take_back(edit wood) catch _ { return proof_only(false) }
+  proof_only(identical(wood, world) and identical(past, history))
+}
+
+// If a mushroom came after the move, the world is left as that mushroom alone would have left it.
+// The move stands only if there would have been no mushroom without it.
+pub fn keeps_the_mushroom(
+  history: History,
+  world: World,
+  move: Move,
+  near: Cell,
+) -> ProofOnly<Bool> {
+  claim result
+
+  var past = copy history, wood = copy world, without = copy world
+  past.make(edit wood, move) catch _ {}
+  if past.checkpoints.size == history.checkpoints.size { return proof_only(true) }
+  past.fruit(edit wood, near) catch _ { return proof_only(true) }
+
+  var is_needed = false
+  without.fruit(player, near) catch _ { is_needed = true }
+  past.take_back(edit wood) catch _ { return proof_only(is_needed) }
+  proof_only(not is_needed and identical(wood, without))
 }
