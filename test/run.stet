@@ -35,6 +35,19 @@ fn main() {
   terminal.add(".".bytes)
   wait_for(terminal, edit screen, "Spring 2,")
 
+  // A very long week, taken back to its start. It goes in batches, so that no buffer fills.
+  for keys in ["56", "uu"] {
+    for _ in 0..10 {
+      terminal.add("c{keys.repeat(50)}".bytes)
+      wait_for(terminal, edit screen, "Pledge")
+      terminal.add("c".bytes)
+      wait_for(terminal, edit screen, "Tab root")
+    }
+  }
+
+  terminal.add("u".bytes)
+  wait_for(terminal, edit screen, "nothing to take back")
+
   // The rest of a whole game, a week at a time, on the market page with every pledge at its most.
   terminal.add("c{"3ddddddddds".repeat(7)}".bytes)
   wait_for(terminal, edit screen, "Pledge")
