@@ -19,6 +19,7 @@ explains the symbols. Games aren't saved, so `q` asks before it ends one that's 
 | `1` to `9`, `+`, `-` | Set your price at a root. `0` stops selling there |
 | `f` | Raise a mushroom, in autumn, from a thread in the top row of soil. The bottom line shows its price |
 | `x`, `m` | Cut your own thread, or go to one that's cut off |
+| `u` | Take back your last move of this week |
 | Space, `.`, `>` | Run or pause, pass one week, or change speed |
 | `c`, `l`, `?`, `q` | Market page, ledger, help, quit |
 
@@ -36,8 +37,13 @@ cheapest first, and what it leaves is free for the trees after it. The wood flag
 | Up, down or `w`, `s` | Choose a tree |
 | `1` to `9`, `0` | Set your price at all its roots, even those it has yet to grow, or close them |
 | Right, left or `d`, `a` | Raise or lower its pledge, from 0 to 9 |
+| `u` | Take back your last move of this week |
 | `.` | Pass one week |
 | `c` or Escape, `m` | Return to the wood, or go to a thread there that's cut off |
+
+`u` takes back a thread that you grew, mended or cut, or a price or a pledge that you changed, and
+gives back what it cost. Press it again to go further, as far as the start of the week. It never
+takes back a mushroom, or a thread that a mushroom can't do without.
 
 ## What's proved
 - **Cheapest first.** At the moment of each sale, nothing better is on offer to that tree at its
@@ -79,6 +85,14 @@ cheapest first, and what it leaves is free for the trees after it. The wood flag
   it's autumn, a joined thread in the top row has none, and it can pay. No score ever falls, and
   each point has at least 30 sugar under mushrooms in that fungus's ledger.
   That rivals pay the full price of their threads and mushrooms is only tested.
+- **Taking a move back.** Any move that's taken back at once leaves the whole wood exactly as it was,
+  with the move before it next in line. If a mushroom came in between, the wood is left as that
+  mushroom alone would have left it, and the move stands only if there would have been none without
+  it. Taking back changes only your fungus and your pledges, keeps the books and your score, and
+  changes nothing if it's refused. Once a week passes, no move is left to take back.
+  Longer mixes of moves and mushrooms are only tested to end as if the move had never been made. The
+  proof of the books and the score assumes that every move and mushroom of yours goes through the
+  week's history, which is only tested.
 
 The proofs stop at the rules. That the keys make the right moves, and that the screen shows what
 happened, are only tested.
@@ -97,4 +111,6 @@ play, who wins, the keys and the screen.
 src/view.tests tries drawn mixes of news, keys and window sizes. It checks that other news hides no
 death, unpaid upkeep or cut-off thread, that the price shown for a mushroom is what `f` takes, and
 that `q` needs a `y` to end a game that's under way. It also checks that three whole games without
-`c` end as they did before there was a market page.
+`c` end as they did before there was a market page, and that two without `u` end as they did before
+there was a `u`. After each `u` among random keys, it compares the wood with that week's keys played
+again without the move.
