@@ -46,56 +46,60 @@ gives back what it cost. Press it again to go further, as far as the start of th
 takes back a mushroom, or a thread that a mushroom can't do without.
 
 ## What's proved
+The proofs cover the rules. That the keys make the right moves, and that the screen shows what
+happened, are only tested.
+
 - **Cheapest first.** At the moment of each sale, nothing better is on offer to that tree at its
-  roots: nothing cheaper, and nothing as cheap from a partner with more favor. A tree buys no more
-  than it wants in that season, pays no more than its species' limit, and takes at most 2 units a
-  week from a fungus at each root, or 3 from its favorite. It stops only when it's full, or can't or
-  won't pay for what's left on offer. Only pines buy in winter.
-  How many units a tree wants, and that each tree gets its turn every week, are only tested.
-- **Pledges.** No more is set aside than your store holds, and no tree buys a unit that's set aside
-  for another. When a tree's turn comes, its own units are still in your store, and all that's held
-  back from it is what's set aside for the trees after it. Each tree gets the amount that NOTES.md
-  gives, unless the whole store is set aside, and then the highest price is served first, and equal
-  ones from the left. A pledge lasts through a week unless its tree dies, and a seedling has none.
-  That units are set aside after mining and sunlight, and the sums for the last 12 weeks, are only
-  tested.
+  roots: nothing cheaper, and nothing as cheap from a partner with more favor. Units that you've set
+  aside for another tree aren't on offer. A tree buys no more than it wants in that season, pays no
+  more than its species' limit, and takes at most 2 units from a fungus at each root, or 3 from its
+  favorite. It stops only when it has all that it wants, or can't or won't pay for what's left. Only
+  pines buy in winter.
+  How many units a tree wants, and that each tree gets one turn a week, are only tested.
+- **Pledges.** No more is set aside than your store holds. A tree's units are kept until its turn to
+  buy, and no other tree can buy them before then. Nothing else is held back. The amount set aside is
+  the least of your pledge, what the tree wants, what your roots there can pass, and what it can pay
+  for at your lowest price. If your store is short, the highest price is served first, and equal ones
+  from the left. A pledge lasts from week to week until its tree dies, and a seedling has none.
+  That units are set aside after mining and sunlight, and the market page's sums for the last 12
+  weeks, are only tested.
 - **Fair trade.** Each sale is one whole unit at the price asked at that root. The tree loses exactly
-  the sugar that the seller gains, and gains exactly the phosphorus that the seller loses. A tree
-  that lives through a week ends it with the sugar that it had and made, up to the most that it can
-  save, less what it paid. A fungus ends it with what it had, was paid and foraged, less the upkeep
-  that it could pay.
+  the sugar that the seller gains, and gains exactly the phosphorus that the seller loses. As a week
+  passes, a tree's sugar changes only by what it makes, up to the most that it can save, and what it
+  pays. A fungus's changes only by its sales, its foraging and the upkeep that it can pay.
   How much light a tree gets, and how much sugar that makes, are only tested.
-- **Favor.** When a tree trades, its old favor fades by an eighth, and each unit earns favor by the
-  rule in NOTES.md. Of two partners that stood level, one that gave as many units for less sugar
-  comes out ahead. A sleeping tree forgets nothing. The favorite is the one partner with the most.
+- **Favor.** When a tree trades, its old favor fades by an eighth, and each unit that it buys earns
+  the seller from 10 at a price of 9 to 90 at a price of 1. Of two partners that stood level, one
+  that gave as many units for less sugar comes out ahead. A sleeping tree forgets nothing. The
+  favorite is the one partner with the most favor.
   That nothing else in a week changes favor is only tested.
 - **Nothing crosses a severed thread.** A cell counts as joined exactly when an unbroken chain of
   threads leads from it to the heart. A fungus mines, sells, fruits and pays upkeep only at joined
   cells. When it mines, each joined thread takes a unit if there is one, until the store is full.
-  Withering takes only threads that are cut off, and a bite cuts every fungus's thread in its cell,
-  unless that's a heart.
+  Withering takes only threads that are cut off, and a vole's bite cuts every fungus's thread in its
+  cell, unless that's a heart.
   That mining, withering and bites do happen as the weeks pass is only tested.
-- **The books balance.** No week, and no growing, pricing or fruiting, makes or loses phosphorus, or
-  changes a fungus's sugar by anything but what its ledger shows. Each sale goes in the seller's
-  account under the buyer's number. Once anything is sold, the shares of overhead add up to all of it.
+- **The books balance.** Passing a week, growing, pricing and raising a mushroom never make or lose
+  phosphorus, and change a fungus's sugar only by what its ledger shows. Each sale goes in the
+  seller's account for the tree's number, such as the 3 of Oak 3. Once anything is sold, the trees'
+  shares of overhead add up to all of it.
   That no two trees have the same number, which account pays for new threads, the size of each
   share, and shade are only tested.
 - **Fair play.** A rival's moves change nothing but its own fungus. Passing a week leaves your prices
   alone, and spends none of your sugar except on upkeep. A fungus can raise a mushroom exactly when
-  it's autumn, a joined thread in the top row has none, and it can pay. No score ever falls, and
-  each point has at least 30 sugar under mushrooms in that fungus's ledger.
-  That rivals pay the full price of their threads and mushrooms is only tested.
-- **Taking a move back.** Any move that's taken back at once leaves the whole wood exactly as it was,
-  with the move before it next in line. If a mushroom came in between, the wood is left as that
-  mushroom alone would have left it, and the move stands only if there would have been none without
-  it. Taking back changes only your fungus and your pledges, keeps the books and your score, and
-  changes nothing if it's refused. Once a week passes, no move is left to take back.
-  Longer mixes of moves and mushrooms are only tested to end as if the move had never been made. The
-  proof of the books and the score assumes that every move and mushroom of yours goes through the
-  week's history, which is only tested.
-
-The proofs stop at the rules. That the keys make the right moves, and that the screen shows what
-happened, are only tested.
+  it's autumn, it has a joined thread in the top row with no mushroom on it, and it can pay. That
+  scores one point, and puts at least 30 sugar in its ledger as spent on mushrooms. Weeks and moves
+  never lower a score, or raise one without that spending.
+  That `f` does nothing more than raise one such mushroom, and that rivals pay the full price of
+  their threads and mushrooms, are only tested.
+- **Taking a move back.** A move that the game has remembered can be taken back at once. That leaves
+  the whole wood exactly as it was, with the move before it next in line. If you raised one mushroom
+  after the move, the wood is left as if you had raised only the mushroom, and `u` refuses only if
+  the mushroom needed that move. Taking back changes only your fungus and your pledges, and changes
+  nothing if it's refused. Once a week passes, no move is left to take back. Your books still balance
+  and your score stays the same, provided that the game has remembered all your moves and mushrooms.
+  That it does remember every thread, price, pledge and mushroom is only tested. So is taking back
+  longer mixes of moves and mushrooms as if the move had never been made.
 
 ## What's checked at run time
 A purse's type can't hold less than zero, so an overdraft is impossible: wherever that isn't proved,
