@@ -24,11 +24,12 @@ Enter `w` `a` Enter `d` `d` Enter.
    say that it has passed over one?
 2. **A mushroom can make a costly slip final.** Press `.` 24 times, `w` 4 times, Enter, `.`, `s` 4
    times, `a` 16 times and Enter, which costs 68. Press `f` twice and `u`. It refuses, since the
-   second mushroom needs one of the new threads, and any earlier moves of that week stand too. This is
-   the open question in NOTES.md.
-3. **A `u` that works says nothing, even if its change can't be seen.** Press `c` `7` `c` `w` `w`
-   `u`. The text on the screen is the same before and after the `u`. So a player may press it again,
-   and lose a move that they wanted, with no redo. Should it name what it took back?
+   second mushroom needs one of the new threads, and any earlier moves of that week stand too.
+   This is the open question in NOTES.md.
+3. **A `u` that works says nothing, even if its change is easy to miss.** Press `c` `7` `c` `w` `w`
+   `u`. The lines above and below the picture stay the same, and only a root's digit shows the price.
+   So a player may press it again, and lose a move that they wanted, with no redo. Should it name
+   what it took back?
 4. **While the clock runs, there's little time to take back a slip.** A week lasts 1.8 s, or 0.5 s
    when fast. Press `>` Space `a` `x`, and half a second later Space and `u`. The cut stands, as the
    ticket asks. Should a cut pause the game?
