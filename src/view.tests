@@ -796,6 +796,27 @@ test "without u, a seed and its keys give the game that they always have" {
   expect ending_with_market(28) == [(238, 3), (67, 75), (117, 65)]
 }
 
+// Plays a whole game that also takes moves back. Returns each fungus's units sold, threads, sugar
+// and score.
+fn ending_with_u(seed: u32) -> List<[Int; 4]> {
+  var game = Game.new(seed)
+  _ = game.type_keys("wa\rdd\rwww\r")
+  for turn in 0..calendar.total_weeks / 6 {
+    _ = game.type_keys("\t\rxuc{3 + turn % 4}ddu...cm\r9fu...")
+  }
+
+  game.app.world.fungi.map(one => {
+    sold = one.ledger.accounts.values().sum(account => account.units)
+    [sold, grid.all.count(cell => one.network.has(cell)), one.purse.sugar, one.score]
+  })
+}
+
+test "with u too, a seed and its keys give the game that they always have" {
+  set_time_limit(120s)
+
+  expect ending_with_u(42) == [[657, 24, 1250, 5], [2416, 118, 132, 73], [2813, 137, 0, 90]]
+}
+
 // Joins a root of the third tree and one of the fourth, and opens the market page on the fourth.
 fn Game.at_market(seed: u32) -> Game {
   var game = Game.new(seed)
