@@ -1103,12 +1103,15 @@ test "the help explains the market page, down to its last line" {
   expect help.contains("so that others can't buy first") and help.contains("Enter go to the wood")
 }
 
-// Joins a root of Oak 3 for 9 sugar and one of Oak 4 for 5, and leaves the cursor on the second.
-fn Game.at_oaks() -> Game {
-  var game = Game.new(28)
+// Joins a root of the third tree and one of the fourth, and leaves the cursor on the second.
+fn Game.at_roots(seed: u32) -> Game {
+  var game = Game.new(seed)
   _ = game.type_keys("wa\rdd\r")
   game
 }
+
+// The root of Oak 3 costs 9 sugar, and that of Oak 4 costs 5.
+fn Game.at_oaks() -> Game { Game.at_roots(28) }
 
 fn Game.threads(self) -> Size { grid.all.count(cell => @app.me().network.has(cell)) }
 
@@ -1408,4 +1411,35 @@ test "a hint on the market page names only keys that work there, and fits" {
 
   // That was every hint.
   expect seen.size == 7
+}
+
+test "nobody has run out before a week has passed, or at a price that the tree won't pay" {
+  var game = Game.at_oaks()
+  expect game.type_keys("").contains("You 4 sold 0")
+  expect game.type_keys("9.").contains("You 9 sold 0")
+  expect game.type_keys("4").contains("You 4 sold 0")
+}
+
+test "I ran out at a tree that would have bought, whatever I do this week" {
+  var game = Game.at_oaks()
+  expect game.type_keys(".").contains("You 4 ran out")
+  expect game.type_keys("9").contains("You 9 ran out")
+  expect game.type_keys("x\r").contains("You 9 ran out")
+  expect game.type_keys("uuu").contains("You 4 ran out")
+}
+
+test "I haven't run out where a rival beat me" {
+  var game = Game.at_roots(18)
+  screen = game.type_keys("d".repeat(9) + "\r" + ".".repeat(16))
+  expect screen.contains("Phosphorus 0/40") and game.bought(4) == List.filled(4, Text("Amethyst 4"))
+  expect screen.contains("Birch 5,") and screen.contains("You 4 sold 0")
+}
+
+test "I haven't run out at a seedling, though I did at the tree before it" {
+  var game = Game.at_oaks()
+  game.app.cursor = tree.root_sites(3)[0]
+  (hungry_weeks, bid) = each((0, "You 4/4 ran out"), (99, "You 4 sold 0"))
+  game.app.world.trees[3].hungry_weeks = hungry_weeks
+  game.app.world.soil.deposits = [0; grid.cell_count]
+  expect game.type_keys("\r.").contains(bid)
 }
