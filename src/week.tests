@@ -4,16 +4,22 @@
 // growth. It does ask the game which cells are joined, where the roots are, and how much sugar a
 // tree makes and phosphorus it wants.
 import random
+import ./app { App }
 import ./calendar { Season }
 import ./grid { Cell }
 import ./ledger { Account }
 import ./market { Price, Purse }
 import ./pledge { Pledge }
 import ./rival { Temper }
+import ./screen/status
 import ./tree { Partner, Plot, Tree, partners }
-import ./world { World, player }
+import ./world { World, names, player }
 
-data Deal { seller: Partner, root: Cell, price: Size }
+// `buyer` is the tree's number.
+data Deal { buyer: Size, seller: Partner, root: Cell, price: Size }
+
+// A tree reached for a unit, and the seller had none for it.
+data Miss { seller: Partner, buyer: Size }
 
 fn mine(edit world: World, who: Partner) {
   edit miner = world.fungi[who]
@@ -36,7 +42,12 @@ fn units_on_offer(world: World, plot: Plot) -> List<Deal> {
     for root in tree.roots() {
       if world.fungi[seller].network.is_joined(root)
           and world.fungi[seller].asks[root] is some(price) {
-        units.grow_by(if is_favorite { 3 } else { 2 }, Deal { seller, root, price })
+        units.grow_by(if is_favorite { 3 } else { 2 }, Deal {
+          buyer: tree.number,
+          seller,
+          root,
+          price,
+        })
       }
     }
   }
@@ -64,7 +75,13 @@ fn tag_units(world: World, season: Season) -> List<Plot> {
 }
 
 // `tagged` is how many of the player's units are for other trees.
-fn trade(edit world: World, plot: Plot, season: Season, tagged: Size) -> List<Deal> {
+fn trade(
+  edit world: World,
+  plot: Plot,
+  season: Season,
+  tagged: Size,
+  edit misses: List<Miss>,
+) -> List<Deal> {
   units = units_on_offer(world, plot)
   edit tree = world.trees[plot]
   if season == :winter and tree.species != :pine { return [] }
@@ -77,7 +94,11 @@ fn trade(edit world: World, plot: Plot, season: Season, tagged: Size) -> List<De
     edit seller = world.fungi[unit.seller]
     can_pay = unit.price <= min(tree.species.limit, tree.purse.sugar)
     is_sold_out = seller.purse.phosphorus == if unit.seller == player { tagged } else { 0 }
-    if deals.size == wanted or not can_pay or is_sold_out { continue }
+    if deals.size == wanted or not can_pay { continue }
+    if is_sold_out {
+      misses.push(Miss { seller: unit.seller, buyer: tree.number })
+      continue
+    }
 
     tree.purse.sugar -= unit.price
     seller.purse.sugar += unit.price
@@ -120,7 +141,7 @@ fn check_week(edit world: World) {
   (week, season) = (before.week, before.season())
   world.pass_week()
 
-  var plain = copy before, deals = List<Deal>()
+  var plain = copy before, deals = List<Deal>(), misses = List<Miss>()
   for turn in week..week + 3 { mine(edit plain, turn % 3) }
   for edit tree in plain.trees {
     made = tree.sugar_made(tree.light(before.trees, season), season)
@@ -131,16 +152,38 @@ fn check_week(edit world: World) {
   for plot in 0..7 { plain.set_aside[plot] = tags.count(tag => tag == plot) }
   for turn in week..week + 7 {
     tags.retain(tag => tag != turn % 7)
-    deals += trade(edit plain, turn % 7, season, tags.size)
+    deals += trade(edit plain, turn % 7, season, tags.size, edit misses)
   }
 
   debtors = pay_upkeep(edit plain)
 
-  expect world.sales.map(sale => Deal { seller: sale.seller, root: sale.root, price: sale.price })
-    == deals
+  expect world.sales.map(sale => Deal {
+    buyer: sale.buyer,
+    seller: sale.seller,
+    root: sale.root,
+    price: sale.price,
+  }) == deals
+
   check_books(world, plain)
   check_trees(world, plain)
   for who in partners { check_threads(world, before, who, debtors.has(who)) }
+  check_bids(world, deals, misses)
+}
+
+// What the screen says that each fungus sold to each tree.
+fn check_bids(world: World, deals: [Deal], misses: [Miss]) {
+  var app = App { seed: 0, world, cursor: 0 }
+  for tree in world.trees {
+    app.cursor = tree.roots()[0]
+    for bid in status.inspection(app, none)[1] {
+      seller = partners.first_where(who => bid.text.contains(names[who])) else continue
+      sold = deals.count(deal => deal.seller == seller and deal.buyer == tree.number)
+      has_run_out = sold == 0
+        and world.fungi[seller].purse.phosphorus == 0
+        and misses.has(Miss { seller, buyer: tree.number })
+      expect bid.text.trim().ends_with(if has_run_out { "ran out" } else { "sold {sold}" })
+    }
+  }
 }
 
 fn check_books(world: World, plain: World) {
