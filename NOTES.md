@@ -22,7 +22,8 @@
 11. No tree buys a unit that's set aside for another, and no more is set aside than my store holds.
 12. After `u`, the game goes on exactly as if that move had never been made.
 13. `u` never reaches into a week that has passed.
-14. Without `u`, a seed and its keys give the same game as they did before there was a `u`.
+14. A seed and its keys give the same trades, threads, sugar and scores as they always have.
+15. What the screen says of last week, and of a move taken back, is what really happened.
 
 ## Other rules
 Trading
@@ -108,6 +109,9 @@ The ledger and the screen
 - Threads grown with the cursor on a root are charged to that tree. Other threads and upkeep are
   overhead, which is shared by the units sold. Shade is shown, but isn't taken from the profit.
 - Shade counts the sugar that a customer was kept from making, whether or not it had room to save it.
+- At a root, a fungus "ran out" if it sold that tree nothing last week, its store is empty, and the
+  tree would have bought a unit from it at its turn, had there been one on offer. Otherwise it "sold
+  0". No move of this week changes that, and a seedling doesn't inherit it.
 - The line of news shows all of these together: that upkeep went unpaid in the week just ended and
   cost a thread, how many threads are cut off and the keys that mend them, and each tree that died
   in that week, by name and cause. Its words get shorter to fit more names in the picture's width,

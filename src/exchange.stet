@@ -187,3 +187,12 @@ pub fn sales_to(tree: Tree, season: Season, fungi: Fungi, kept: Kept) -> List<Sa
   var buyer = copy tree, sellers = copy fungi
   trade(edit buyer, season, edit sellers, kept)
 }
+
+// Whether a seller has nothing to offer a tree that's about to trade, and would sell to it if it
+// had one unit.
+pub fn misses_sale(tree: Tree, season: Season, fungi: Fungi, kept: Kept, seller: Partner) -> Bool {
+  if fungi[seller].purse.phosphorus > kept[seller] { return false }
+  var stocked = copy fungi
+  stocked[seller].purse.phosphorus += 1
+  sales_to(tree, season, stocked, kept).any(sale => sale.seller == seller)
+}

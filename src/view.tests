@@ -341,7 +341,9 @@ test "no keys or window size break the screen, or the player's ledger" (
 }
 
 test "a seller with nothing in store is marked, so that its low price doesn't seem passed over" {
-  expect screen_after("\t\r1").contains("You 1 ran out")
+  var game = Game {}
+  game.app.world.soil.deposits = [0; grid.cell_count]
+  expect game.type_keys("\t\r1.").contains("You 1 ran out")
 }
 
 test "a seedling isn't shown to have bought what the tree before it did" {
@@ -438,7 +440,8 @@ test "the last bid at a busy tree isn't cut off by the edge of the smallest wind
   var game = crowd.game()
   tall = game.app.world.trees.first_where(one => one.roots().size == 3) else panic("one is tall")
   game.app.cursor = tall.roots()[0]
-  expect game.type_keys("x").contains("Amethyst 5/5/5 ran out")
+  game.app.world.soil.deposits = [0; grid.cell_count]
+  expect game.type_keys(".x").contains("Amethyst 5/5/5 ran out")
 }
 
 // The screen's lines in a window this wide, without their margins.
@@ -456,6 +459,7 @@ test "the smallest window shows all that a wider one does" (crowd: Crowd, choice
   edit busiest = game.app.world.trees.max_by(one => one.species.max_height) else panic("no trees")
   busiest.height = busiest.species.max_height
   game.app.cursor = busiest.roots()[0]
+  game.app.world.missed[busiest.plot] = tree.partners
   _ = game.type_keys("x")
   expect game.lines_in(80) == game.lines_in(119)
 

@@ -10,8 +10,8 @@ import ./market { Price, Purse, Sale, paid_to, sold_by }
 import ./pledge { Due, Pledge }
 import ./soil { Soil }
 import ./tree {
-  Partner, Percent, Plot, Species, Tree, next_favor, partner_count, plot_count, root_sites,
-  weeks_to_starve,
+  Partner, Percent, Plot, Species, Tree, next_favor, partner_count, partners, plot_count,
+  root_sites, weeks_to_starve,
 }
 import ./vole { Vole }
 
@@ -61,6 +61,8 @@ pub data World {
   // What happened in the week that has just ended.
   sales: List<Sale> = [],
   set_aside: [Size; plot_count] = [0; plot_count],
+  // The fungi that had nothing to offer each tree, and lost a sale by it.
+  missed: [List<Partner>; plot_count] = [[]; plot_count],
   mined: [List<Cell>; partner_count] = [[], [], []],
 }
 
@@ -122,6 +124,12 @@ pub fn World.sales_between(self, seller: Partner, tree: Tree) -> List<Sale> {
   @sales.filter(sale => sale.seller == seller and sale.buyer == tree.number)
 }
 
+// Whether a fungus's store is empty, and that's why it sold this tree nothing in the week that has
+// just ended.
+pub fn World.has_run_out(self, seller: Partner, tree: Tree) -> Bool {
+  @missed[tree.plot].has(seller) and @fungi[seller].purse.phosphorus == 0
+}
+
 // The sugar that this tree has paid the player in recent weeks.
 pub fn World.paid_recently(self, tree: Tree) -> Int {
   @recent_sales.sum(sales => sales.sum(sale => if sale.buyer == tree.number {
@@ -170,7 +178,7 @@ pub fn World.fruit(edit self, who: Partner, near: Cell) {
 
 // The fungi that have raised the most mushrooms.
 pub fn World.leaders(self) -> List<Partner> {
-  tree.partners.filter(who => @fungi.all(other => other.score <= @fungi[who].score))
+  partners.filter(who => @fungi.all(other => other.score <= @fungi[who].score))
 }
 
 // Whether each sale was at a root that's joined to its seller's heart, for the price asked there.
@@ -422,6 +430,8 @@ fn World.hold_market(edit self, plot: Plot, kept: Size) {
   season = @season()
   edit tree = @trees[plot]
   was_favored = tree.favorite() == player
+  @missed[plot] =
+    partners.filter(who => exchange.misses_sale(tree, season, @fungi, [kept, 0, 0], who))
   sales = exchange.trade(edit tree, season, edit @fungi, [kept, 0, 0])
   for n, sale in sales {
     invariant every who: Partner {
@@ -536,6 +546,7 @@ fn World.plant(edit self, plot: Plot) {
   @trees_planted += 1
   @trees[plot] = Tree { number: @trees_planted, species: :hazel, plot }
   (@pledges[plot], @set_aside[plot]) = (0, 0)
+  @missed[plot].clear()
   light = @trees[plot].light(@trees, :summer)
   suited = Species.all.filter(species => species.least_light <= light)
   if @rng.choice(suited) is some(species) { @trees[plot].species = species }

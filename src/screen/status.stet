@@ -98,8 +98,7 @@ fn bids_line(app: App, tree: Tree) -> List<Run> {
     if prices.is_empty() { continue }
     sold = app.world.sales_between(who, tree).size
     heart = if tree.favorite() == who { "♥" } else { "" }
-    has_run_out = sold == 0 and app.world.fungi[who].purse.phosphorus == 0
-    outcome = if has_run_out { "ran out" } else { "sold {sold}" }
+    outcome = if app.world.has_run_out(who, tree) { "ran out" } else { "sold {sold}" }
     runs.push(run("{heart}{names[who]} {prices.join("/")} {outcome}  ", palette.fungi[who]))
   }
 
