@@ -1447,3 +1447,16 @@ test "I haven't run out at a seedling, though I did at the tree before it" {
   game.app.world.soil.deposits = [0; grid.cell_count]
   expect game.type_keys("\r.").contains(bid)
 }
+
+test "the figure beside my sugar is +0 before any week has passed" {
+  var game = Game.at_oaks()
+  expect game.type_keys("").contains("Sugar 66 +0 ")
+}
+
+test "the figure beside my sugar is what last week did to it, through a bite, a mend and u" {
+  var game = Game.at_oaks()
+  expect game.type_keys("d".repeat(9) + "\r" + ".".repeat(9)).contains("Sugar 286 +23 ")
+  expect game.type_keys(".").contains("Sugar 301 +15 ")
+  expect game.type_keys("m\r").contains("Sugar 297 +15 ")
+  expect game.type_keys("u").contains("Sugar 301 +15 ")
+}
