@@ -1460,3 +1460,22 @@ test "the figure beside my sugar is what last week did to it, through a bite, a 
   expect game.type_keys("m\r").contains("Sugar 297 +15 ")
   expect game.type_keys("u").contains("Sugar 301 +15 ")
 }
+
+// A crowd has so many threads that its upkeep often can't be paid in full.
+test "whatever I press, the figure beside my sugar is its change as the last week passed" (
+  crowd: Crowd,
+  sugar: u8,
+  choices: List<u8>,
+) {
+  set_time_limit(120s)
+
+  var game = Crowd { ..crowd, week: each(crowd.week, 24) }.game(), gained = 0
+  game.app.world.fungi[player].purse.sugar = sugar
+  keys = "...w\t\rxxmf0uc".char_list()
+  for choice in choices.first_items(12) {
+    (key, before) = (keys[choice % keys.size], game.app.me().purse.sugar)
+    top_line = game.type_keys("{key}").cut_text("Sugar ").1 else panic("the sugar is shown")
+    if key == '.' { gained = game.app.me().purse.sugar - before }
+    expect top_line.words().get(1)?.to_int() == gained
+  }
+}
