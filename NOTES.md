@@ -112,6 +112,8 @@ The ledger and the screen
 - At a root, a fungus "ran out" if it sold that tree nothing last week, its store is empty, and the
   tree would have bought a unit from it at its turn, had there been one on offer. Otherwise it "sold
   0". No move of this week changes that, and a seedling doesn't inherit it.
+- The figure beside my sugar is what the passing of the last week did to it: sales and foraging, less
+  the upkeep that I paid. It starts at +0, and moves, mushrooms and `u` leave it alone.
 - The line of news shows all of these together: that upkeep went unpaid in the week just ended and
   cost a thread, how many threads are cut off and the keys that mend them, and each tree that died
   in that week, by name and cause. Its words get shorter to fit more names in the picture's width,

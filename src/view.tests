@@ -1,7 +1,7 @@
 // A Session runs the view with no terminal.
 import random
 import ./calendar
-import ./market { Sale }
+import ./market
 import ./pledge
 import ./rival
 import ./tree { Tree }
@@ -89,11 +89,12 @@ test "the header shows a week's income, with foraging and less upkeep" {
   var game = Game {}
   edit me = game.app.world.fungi[player]
   me.network.add(List.filled_by(24, column => grid.at(column, 4)))
-  expect game.type_keys("").contains("Sugar 80 -3 ")
+  expect game.type_keys(".").contains("Sugar 77 -3 ")
 
-  game.app.world.sales =
-    [0, 1].map(seller => Sale { offer: 0, buyer: 1, seller, root: 0, price: 7 })
-  expect game.type_keys("").contains("Sugar 80 +4 ")
+  // This joins a root, which passes two units at 4.
+  game.app.world.fungi[player].network.add([1, 2, 3].map(row => grid.at(22, row)))
+  game.app.world.fungi[player].purse.phosphorus = 40
+  expect game.type_keys(".").contains("Sugar 82 +5 ")
 }
 
 test "a key that can't work says why" {

@@ -64,6 +64,7 @@ pub data World {
   // The fungi that had nothing to offer each tree, and lost a sale by it.
   missed: [List<Partner>; plot_count] = [[]; plot_count],
   mined: [List<Cell>; partner_count] = [[], [], []],
+  sugar_gained: Int = 0,  // by the player
 }
 
 pub spec fn all_phosphorus(world: World) -> Int {
@@ -258,6 +259,7 @@ pub fn World.pass_week(edit self) {
     )
   }
 
+  claim @sugar_gained == @fungi[player].purse.sugar - (old @fungi)[player].purse.sugar
   claim trees_have_paid(self, old self)
   claim if fills_plots(old @trees) {
     every plot: Plot { pledge_has_lasted(self, old self, plot) }
@@ -265,6 +267,7 @@ pub fn World.pass_week(edit self) {
 
   claim every who: Partner { @fungi[who].asks == (old @fungi)[who].asks }
 
+  sugar = @fungi[player].purse.sugar
   @mine()
   @bask()
   @hold_markets()
@@ -272,6 +275,7 @@ pub fn World.pass_week(edit self) {
   @tend_fungi()
   @age_trees()
   @move_voles()
+  @sugar_gained = @fungi[player].purse.sugar - sugar
   @week += 1
 }
 

@@ -3,7 +3,7 @@ import extra/tui { Run }
 import /src/app { App }
 import /src/calendar
 import /src/exchange
-import /src/fungus { forage, max_phosphorus }
+import /src/fungus { max_phosphorus }
 import /src/soil { Plan }
 import /src/tree { Tree, partners }
 import /src/world { Event, News, names, player }
@@ -20,9 +20,7 @@ pub fn run(text: Str, rgb: Rgb = plain, bold: Bool = false) -> Run {
 }
 
 pub fn header(app: App) -> List<Run> {
-  (week, me) = (app.world.week, app.me())
-  income = app.world.sales.sum(sale => if sale.seller == player { sale.price } else { 0 })
-  net = income + forage - me.upkeep()
+  (week, me, gained) = (app.world.week, app.me(), app.world.sugar_gained)
   date = "{app.world.season().title} {calendar.week_of_season(week)}, year {calendar.year(week)}/{calendar.years}"
   var runs: List<Run> = [
     run(
@@ -31,7 +29,7 @@ pub fn header(app: App) -> List<Run> {
     ),
     run(date.pad_end(21)),
     run("Sugar {me.purse.sugar}", palette.white, bold: true),
-    run(" {signed(net)}  ", if net < 0 { bad } else { good }),
+    run(" {signed(gained)}  ", if gained < 0 { bad } else { good }),
     run(
       "Phosphorus {me.purse.phosphorus}/{max_phosphorus} +{app.world.mined[player].size} ",
       palette.phosphorus,
