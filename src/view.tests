@@ -1480,3 +1480,21 @@ test "whatever I press, the figure beside my sugar is its change as the last wee
     expect top_line.words().get(1)?.to_int() == gained
   }
 }
+
+// A tree's overhead and profit, as the ledger shows them.
+fn overhead_and_profit(screen: Str, name: Str) -> (Int, Int) {
+  figures = words_of_line(screen, name).trim_prefix(name).words().filter_map(word => word.to_int())
+  (figures[3], figures[5])
+}
+
+test "a dead tree runs up no more costs, and the living share the rest" {
+  var game = Game.at_roots(1260)
+  at_death = game.type_keys("d".repeat(9) + "\r" + ".".repeat(37) + "l")
+  expect at_death.contains("Hazel 3 †") and overhead_and_profit(at_death, "Hazel 3") == (-39, 6)
+
+  later = game.type_keys("l" + ".".repeat(23) + "l")
+  expect overhead_and_profit(later, "Hazel 3") == (-39, 6)
+  expect overhead_and_profit(later, "Pine 4") == (-60, -12)
+  expect overhead_and_profit(later, "Birch 5") == (-70, -54)
+  expect words_of_line(later, "Out:") == "Out: 216 on threads and upkeep, 0 on mushrooms. 80 left"
+}
