@@ -1483,7 +1483,7 @@ test "whatever I press, the figure beside my sugar is its change as the last wee
 
 // A tree's overhead and profit, as the ledger shows them.
 fn overhead_and_profit(screen: Str, name: Str) -> (Int, Int) {
-  figures = words_of_line(screen, name).trim_prefix(name).words().filter_map(word => word.to_int())
+  figures = numbers_in(words_of_line(screen, name).trim_prefix(name))
   (figures[3], figures[5])
 }
 
@@ -1497,4 +1497,41 @@ test "a dead tree runs up no more costs, and the living share the rest" {
   expect overhead_and_profit(later, "Pine 4") == (-60, -12)
   expect overhead_and_profit(later, "Birch 5") == (-70, -54)
   expect words_of_line(later, "Out:") == "Out: 216 on threads and upkeep, 0 on mushrooms. 80 left"
+}
+
+// Opens the ledger, scrolls through it and leaves it. Returns the name and the figures on each line
+// that's marked as dead.
+fn Game.dead_lines(edit self) -> List<(Text, List<Int>)> {
+  lines = (@type_keys("l") + @type_keys("s".repeat(12))).lines()
+  _ = @type_keys("l")
+  lines.filter_map(line => {
+    (name, rest) = line.cut_text(" †  ")
+    (Text(name.trim()), numbers_in(try rest))
+  })
+}
+
+fn numbers_in(text: Str) -> List<Int> { text.words().filter_map(word => word.to_int()) }
+
+test "whatever I press, a dead tree's figures stand, and the ledger accounts for all my sugar" (
+  crowd: Crowd,
+  choices: List<u8>,
+) {
+  set_time_limit(120s)
+
+  var game = crowd.game()
+  edit me = game.app.world.fungi[player]
+  (me.purse.sugar, me.ledger.foraged) = (2080, 2000)
+  _ = game.type_keys(".")
+  at_death = game.dead_lines()
+
+  keys = [".", ".", "\t\r", "\tx", "ssss\r", "m\r", "2", "f", "u"]
+  for choice in choices.first_items(6) {
+    ledger = game.type_keys(keys[choice % keys.size] + "l")
+    expect numbers_in(words_of_line(ledger, "In:")).sum()
+      == numbers_in(words_of_line(ledger, "Out:")).sum()
+
+    _ = game.type_keys("l")
+    now = game.dead_lines()
+    for line in at_death { expect now.has(line) }
+  }
 }

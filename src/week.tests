@@ -1,13 +1,13 @@
 // Plays whole games, and compares each week with a plain version of the rules in NOTES.md.
 //
-// The plain week shares none of the game's rules for mining, pledges, trading, favor, upkeep or
-// growth. It does ask the game which cells are joined, where the roots are, and how much sugar a
-// tree makes and phosphorus it wants.
+// The plain week shares none of the game's rules for mining, pledges, trading, favor, upkeep,
+// overhead or growth. It does ask the game which cells are joined, where the roots are, and how
+// much sugar a tree makes and phosphorus it wants.
 import random
 import ./app { App }
 import ./calendar { Season }
 import ./grid { Cell }
-import ./ledger { Account }
+import ./ledger { Account, Ledger }
 import ./market { Price, Purse }
 import ./pledge { Pledge }
 import ./rival { Temper }
@@ -166,7 +166,11 @@ fn check_week(edit world: World) {
 
   check_books(world, plain)
   check_trees(world, plain)
-  for who in partners { check_threads(world, before, who, debtors.has(who)) }
+  for who in partners {
+    check_threads(world, before, who, debtors.has(who))
+    check_shares(world, before, who)
+  }
+
   check_bids(world, deals, misses)
 }
 
@@ -194,6 +198,46 @@ fn check_books(world: World, plain: World) {
     for _, edit account in expected.accounts { account.shade = 0 }
     expect ledger == expected and world.fungi[who].purse == plain.fungi[who].purse
     expect world.fungi[who].asks == plain.fungi[who].asks
+  }
+}
+
+// Shares out overhead by the units sold to these trees. Each takes what it adds to the running
+// total, in the order that their accounts were opened.
+fn shares_among(trees: [Tree], ledger: Ledger, overhead: Int) -> Map<Size, Int> {
+  numbers = ledger.accounts.keys().filter(number => trees.any(tree => tree.number == number))
+  units = numbers.map(number => ledger.accounts.get(number)?.units else 0)
+  var shares = Map<Size, Int>()
+  for i, number in numbers {
+    shares[number] = if units[i] == 0 {
+      0
+    } else {
+      overhead * units[..i + 1].sum() / units.sum() - overhead * units[..i].sum() / units.sum()
+    }
+  }
+
+  shares
+}
+
+// A tree that was already dead keeps its line. Those that began the week alive share the rest of
+// the overhead, and then the survivors share what the newly dead didn't take.
+fn check_shares(world: World, before: World, who: Partner) {
+  ledger = world.fungi[who].ledger
+  lines = ledger.lines()
+  var rest: Int = ledger.overhead
+  for line in before.fungi[who].ledger.lines() {
+    if before.trees.any(tree => tree.number == line.number) { continue }
+    expect lines.has(line)
+    rest -= line.overhead
+  }
+
+  for number, share in shares_among(before.trees, ledger, rest) {
+    if world.trees.any(tree => tree.number == number) { continue }
+    expect lines.first_where(line => line.number == number)?.overhead == share
+    rest -= share
+  }
+
+  for number, share in shares_among(world.trees, ledger, rest) {
+    expect lines.first_where(line => line.number == number)?.overhead == share
   }
 }
 
@@ -332,5 +376,27 @@ test "so does a crowded wood with pledges, and the trees before a pledged one le
       expect store >= world.set_aside[turn % 7]
       store -= world.sales_between(player, before.trees[turn % 7]).size
     }
+  }
+}
+
+test "overhead is shared by the plain rule, whether trees die together or one after another" (
+  seed: Int,
+  weeks_to_live: [u8; 7],
+  prices: [Price?; 3],
+) {
+  var world = World.new(seed)
+  for who, edit one in world.fungi {
+    one.network.add(grid.all.filter(cell => grid.row(cell) <= 6))
+    (one.purse.sugar, one.asks) = (1000, [prices[who]; grid.cell_count])
+  }
+
+  for week in 0..6 {
+    for plot, edit tree in world.trees {
+      if weeks_to_live[plot] % 5 == week { tree.hungry_weeks = 99 }
+    }
+
+    before = copy world
+    world.pass_week()
+    for who in partners { check_shares(world, before, who) }
   }
 }
