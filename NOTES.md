@@ -24,6 +24,7 @@
 13. `u` never reaches into a week that has passed.
 14. A seed and its keys give the same trades, threads, sugar and scores as they always have.
 15. What the screen says of last week, and of a move taken back, is what really happened.
+16. A dead tree's figures in the ledger never change.
 
 ## Other rules
 Trading
@@ -107,7 +108,11 @@ The ledger and the screen
 - Each tree has its own account, so a seedling doesn't inherit the old tree's. Nor is it shown to
   have bought or paid what the old tree did in its last week.
 - Threads grown with the cursor on a root are charged to that tree. Other threads and upkeep are
-  overhead, which is shared by the units sold. Shade is shown, but isn't taken from the profit.
+  overhead. Shade is shown, but isn't taken from the profit.
+- A tree's account closes when it dies, with its share of overhead as it stood after that week's
+  upkeep. Trees that die in one week take their shares from the same sharing.
+- The rest of the overhead is shared among the living trees by the units sold. While none of them has
+  bought from me, it's on no tree's line, but still counts in "Out".
 - Shade counts the sugar that a customer was kept from making, whether or not it had room to save it.
 - At a root, a fungus "ran out" if it sold that tree nothing last week, its store is empty, and the
   tree would have bought a unit from it at its turn, had there been one on offer. Otherwise it "sold

@@ -81,10 +81,13 @@ happened, are only tested.
   That mining, withering and bites do happen as the weeks pass is only tested.
 - **The books balance.** Passing a week, growing, pricing and raising a mushroom never make or lose
   phosphorus, and change a fungus's sugar only by what its ledger shows. Each sale goes in the
-  seller's account for the tree's number, such as the 3 of Oak 3. Once anything is sold, the trees'
-  shares of overhead add up to all of it.
+  seller's account for the tree's number, such as the 3 of Oak 3. A closed account shows the share of
+  overhead that it closed with, and closing others leaves it alone. Once a tree whose account is open
+  has bought anything, all the shares add up to the whole overhead. Until then, they add up to what
+  the closed accounts took.
   That no two trees have the same number, which account pays for new threads, the size of each
-  share, and shade are only tested.
+  share, and shade are only tested. So is that an account closes just when its tree dies, and that
+  nothing is entered in it afterward.
 - **Fair play.** A rival's moves change nothing but its own fungus. Passing a week leaves your prices
   alone, and spends none of your sugar except on upkeep. A fungus can raise a mushroom exactly when
   it's autumn, it has a joined thread in the top row with no mushroom on it, and it can pay. That

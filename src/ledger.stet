@@ -8,6 +8,13 @@ pub data Account {
   earned: Size = 0,
   reaching: Size = 0,  // spent on threads that were grown to its roots
   shade: Size = 0,     // sugar that the other customers would have made but for its shade
+  // Its share of the overhead when its tree died. It's none while the account is open.
+  final_share: Int? = none,
+}
+
+// The units that count in sharing out overhead, which a closed account takes no more of.
+fn Account.open_units(self) -> Size {
+  if @final_share is none { @units } else { 0 }
 }
 
 pub data Ledger {
@@ -60,26 +67,62 @@ pub data Line { number: Size, account: Account, overhead: Int }
 
 pub fn Line.profit(self) -> Int { @account.earned - @account.reaching - @overhead }
 
-// Returns a line for each partnership, the most profitable first. Overhead is shared by the units
-// sold. Rounding the running total, and not each share, keeps the sum exact.
+// Returns a line for each partnership, the most profitable first. The overhead that the dead didn't
+// take is shared among the living, by the units sold. Rounding the running total, and not each
+// share, keeps the sum exact.
 pub fn Ledger.lines(self) -> List<Line> {
   claim result.size == @accounts.size
   claim every line in result { @accounts.get(line.number) == line.account }
-  claim if @accounts.values().sum(account => account.units) > 0 {
-    result.sum(line => line.overhead) == @overhead
+  claim every line in result {
+    if line.account.final_share is some(share) { line.overhead == share }
   }
 
-  all_units = @accounts.values().sum(account => account.units)
+  claim result.sum(line => line.overhead)
+    == if @accounts.values().sum(account => account.open_units()) > 0 {
+      @overhead
+    } else {
+      @accounts.values().sum(account => account.final_share else 0)
+    }
+
+  rest = @overhead - @accounts.values().sum(account => account.final_share else 0)
+  all_units = @accounts.values().sum(account => account.open_units())
   var lines = List<Line>(), units = 0, shared = 0
   for number, account in @accounts {
-    invariant lines.sum(line => line.overhead) == shared
-    invariant all_units == 0 or shared == @overhead * units / all_units
+    invariant lines.sum(line => line.overhead)
+      == shared + lines.sum(line => line.account.final_share else 0)
+    invariant shared == if all_units == 0 { 0 } else { rest * units / all_units }
 
-    units += account.units
-    due = if all_units == 0 { 0 } else { @overhead * units / all_units }
-    lines.push(Line { number, account, overhead: due - shared })
+    units += account.open_units()
+    due = if all_units == 0 { 0 } else { rest * units / all_units }
+    lines.push(Line { number, account, overhead: account.final_share else (due - shared) })
     shared = due
   }
 
   lines.sorted_by(line => -line.profit())
+}
+
+// Closes the account of each tree that isn't among the living. They all take their shares from one
+// sharing.
+pub fn Ledger.close_dead(edit self, living: [Tree]) {
+  claim @net() == (old self).net()
+
+  // **A closed account stays as it is.**
+  claim every number: Size {
+    if (old @accounts).get(number) is some(account) and account.final_share is not none {
+      @accounts.get(number) == account
+    }
+  }
+
+  for line in @lines() {
+    invariant @net() == (old self).net()
+    invariant every number: Size {
+      if (old @accounts).get(number) is some(was) {
+        @accounts.get(number) is some(now)
+          and now == Account { ..was, final_share: was.final_share else now.final_share }
+      }
+    }
+
+    if living.any(tree => tree.number == line.number) { continue }
+    @accounts[line.number] = Account { ..line.account, final_share: line.overhead }
+  }
 }

@@ -192,10 +192,10 @@ fn check_bids(world: World, deals: [Deal], misses: [Miss]) {
 
 fn check_books(world: World, plain: World) {
   for who in partners {
-    // The plain week doesn't work out shade.
+    // The plain week doesn't work out shade, and check_shares covers the shares of the dead.
     var ledger = copy world.fungi[who].ledger, expected = copy plain.fungi[who].ledger
-    for _, edit account in ledger.accounts { account.shade = 0 }
-    for _, edit account in expected.accounts { account.shade = 0 }
+    for _, edit account in ledger.accounts { (account.shade, account.final_share) = (0, none) }
+    for _, edit account in expected.accounts { (account.shade, account.final_share) = (0, none) }
     expect ledger == expected and world.fungi[who].purse == plain.fungi[who].purse
     expect world.fungi[who].asks == plain.fungi[who].asks
   }

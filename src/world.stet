@@ -274,6 +274,7 @@ pub fn World.pass_week(edit self) {
   @remember_sales()
   @tend_fungi()
   @age_trees()
+  @close_accounts()
   @move_voles()
   @sugar_gained = @fungi[player].purse.sugar - sugar
   @week += 1
@@ -554,6 +555,13 @@ fn World.plant(edit self, plot: Plot) {
   light = @trees[plot].light(@trees, :summer)
   suited = Species.all.filter(species => species.least_light <= light)
   if @rng.choice(suited) is some(species) { @trees[plot].species = species }
+}
+
+fn World.close_accounts(edit self) {
+  claim is_conserved(self, old self)
+  claim every who: Partner { @fungi[who].purse == (old @fungi)[who].purse }
+
+  for who in 0..partner_count { @fungi[who].ledger.close_dead(@trees) }
 }
 
 // A vole doesn't bite in the week that it arrives, so there's always some warning.
