@@ -1535,3 +1535,27 @@ test "whatever I press, a dead tree's figures stand, and the ledger accounts for
     for line in at_death { expect now.has(line) }
   }
 }
+
+// The line of news, in the wood or on the market page, at 80 by 24.
+fn Game.news_after(edit self, keys: Str) -> Text { @type_keys(keys).lines()[22].trim() }
+
+test "u says that it took back a cut" {
+  var game = Game.at_oaks()
+  expect game.news_after("axu") == "Took back a cut."
+}
+
+test "u on the market page names each move that it takes back, until the next key" {
+  var game = Game.at_oaks()
+  expect game.news_after("c7du") == "Took back a change of pledge at Oak 4."
+  expect game.news_after("u") == "Took back a price at Oak 4."
+  expect game.news_after("u") == "Took back threads that cost 5."
+  expect game.news_after("u") == "Took back threads that cost 9."
+  expect game.news_after("c").starts_with("Find a customer: Tab goes to a root")
+}
+
+test "u after a stray f says that it took back a price, and that the mushroom stays" {
+  var game = Game.at_oaks()
+  screen = game.type_keys(".".repeat(24) + "wwww\r.sss7fu")
+  expect screen.contains("Sugar 129 ") and screen.contains("You 4 ") and game.app.me().score == 1
+  expect news_line(screen) == "Took back a price at Oak 4. Mushrooms stay."
+}
