@@ -1296,7 +1296,7 @@ fn is_same_wood(a: world.World, b: world.World) -> Bool {
 type Outcome = taken_back | past_mushroom | needed | nothing
 
 // Presses random keys from the middle of an autumn. Each u has to leave the wood that the week's
-// keys would have made without the last move. Returns what came of each.
+// keys would have made without the last move, and say what that was. Returns what came of each.
 fn check_against_replay(seed: u32, key_count: Size) -> List<Outcome> {
   var app = App { ..App.new(seed), page: :wood }, rng = random.new(seed), outcomes = List<Outcome>()
   (app.world.week, app.world.fungi[player].purse.sugar) = (30, 2000)
@@ -1332,18 +1332,45 @@ fn check_against_replay(seed: u32, key_count: Size) -> List<Outcome> {
         })
       }
     } else {
+      last_move = copy strokes.last_where(stroke => stroke.key != :char('f'))
       outcome = drop_last_move(start, edit strokes, before.me().score)
       expect is_same_wood(app.world, replayed(start, strokes))
-      expect app.complaint.is_empty() == (outcome is :taken_back | :past_mushroom)
+      said = status.message(app, 79)
+      is_refusal = said.style == palette.ink(palette.bad)
+      expect is_refusal == (outcome is :needed | :nothing)
+      if last_move is some(stroke) and not is_refusal {
+        refund = app.me().purse.sugar - before.me().purse.sugar
+        expect said.text
+          == "Took back {describe(stroke, app.world, refund)}."
+            + if outcome == :past_mushroom { " Mushrooms stay." } else { "" }
+      }
+
       expect (app.page, app.cursor, app.chosen) == (before.page, before.cursor, before.chosen)
       expect (app.is_paused, app.pace) == (before.is_paused, before.pace)
       outcomes.push(outcome)
     }
 
     expect app.me().score >= before.me().score
+    if char != 'u' {
+      expect not status.message(app, 79).text.contains("Took back")
+    }
   }
 
   outcomes
+}
+
+// What a move was, going by its key and by the sugar that came back with it.
+fn describe(stroke: Stroke, wood: world.World, refund: Int) -> Text {
+  match (stroke.page, stroke.key) {
+    (:market, :char('a' | 'd')) => "a change of pledge at {wood.trees[stroke.chosen].name()}"
+    (:market, _) => "a price at {wood.trees[stroke.chosen].name()}"
+    (_, :enter) => "threads that cost {refund}"
+    (_, :char('x')) => "a cut"
+    else => {
+      owner = wood.trees.first_where(one => one.roots().has(stroke.cursor)) else panic("no root")
+      "a price at {owner.name()}"
+    }
+  }
 }
 
 // Leaves the strokes alone if there's no move among them, or if it would cost a point.
