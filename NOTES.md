@@ -1,9 +1,7 @@
 # Notes
 
 ## Open questions
-- Should a mushroom stop `u`? The ticket doesn't count `f` as a move, and rule 8 says that a point is
-  never lost. So for now `u` keeps the mushroom and takes back the move before it, and refuses only
-  if `f` would have raised nothing without that move.
+None.
 
 ## Rules that must always hold
 1. A tree never buys dearer phosphorus while cheaper is still on offer to it at its roots. Units that
@@ -77,6 +75,9 @@ Taking a move back
 - Raising a mushroom isn't a move. One that was raised after the move stays paid for, and stands where
   `f` would have put it without that move. If `f` would have had no thread for it, the move stands,
   and so do those before it.
+- The line of news says what `u` took back: threads and their cost, a cut, or a price or a change of
+  pledge and its tree. It adds "Mushrooms stay." if I raised any after that move. That lasts until the
+  next key or week, and isn't in the color of a refusal.
 - When `u` can't take a move back, it changes nothing, and the line of news says why. Once the game
   is over, it does nothing.
 - The page, the cursor, the chosen tree, the pause, the speed and the week's clock stay as they are.
@@ -124,8 +125,8 @@ The ledger and the screen
   in that week, by name and cause. Its words get shorter to fit more names in the picture's width,
   and any that still don't fit are counted.
 - News stays up for three weeks. An earlier week's death is shown if there's room beside those, and
-  lesser news and hints only if there's none of this. The reason that a key did nothing, the
-  question about leaving and the end of the game cover all news.
+  lesser news and hints only if there's none of this. The reason that a key did nothing, what
+  `u` took back, the question about leaving and the end of the game cover all news.
 - All through autumn, the wood shows the next mushroom's price beside `f` on the line of keys, except
   while it asks about leaving. There's none in other seasons, or once the game is over.
 - The wood's line of keys names `c`, and closes up its gaps if it wouldn't otherwise fit.

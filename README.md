@@ -42,8 +42,9 @@ cheapest first, and what it leaves is free for the trees after it. The wood flag
 | `c` or Escape, `m` | Return to the wood, or go to a thread there that's cut off |
 
 `u` takes back a thread that you grew, mended or cut, or a price or a pledge that you changed, and
-gives back what it cost. Press it again to go further, as far as the start of the week. It never
-takes back a mushroom, or a thread that a mushroom can't do without.
+gives back what it cost. The line of news says what it took back. Press it again to go further, as
+far as the start of the week. It never takes back a mushroom, or a thread that a mushroom can't do
+without.
 
 ## What's proved
 The proofs cover the rules. That the keys make the right moves, and that the screen shows what
@@ -98,11 +99,12 @@ happened, are only tested.
 - **Taking a move back.** A move that the game has remembered can be taken back at once. That leaves
   the whole wood exactly as it was, with the move before it next in line. If you raised one mushroom
   after the move, the wood is left as if you had raised only the mushroom, and `u` refuses only if
-  the mushroom needed that move. Taking back changes only your fungus and your pledges, and changes
+  the mushroom needed that move. Either way, it reports that very move, the sugar that came back, and
+  whether a mushroom stayed. Taking back changes only your fungus and your pledges, and changes
   nothing if it's refused. Once a week passes, no move is left to take back. Your books still balance
   and your score stays the same, provided that the game has remembered all your moves and mushrooms.
-  That it does remember every thread, price, pledge and mushroom is only tested. So is taking back
-  longer mixes of moves and mushrooms as if the move had never been made.
+  That it does remember every thread, price, pledge and mushroom is only tested. So are the words of
+  the report, and taking back longer mixes of moves and mushrooms as if the move had never been made.
 
 ## What's checked at run time
 A purse's type can't hold less than zero, so an overdraft is impossible: wherever that isn't proved,
@@ -120,4 +122,4 @@ death, unpaid upkeep or cut-off thread, that the price shown for a mushroom is w
 that `q` needs a `y` to end a game that's under way. It also checks that three whole games without
 `c` end as they did before there was a market page, and that two without `u` end as they did before
 there was a `u`. After each `u` among random keys, it compares the wood with that week's keys played
-again without the move.
+again without the move, and the line of news with that move.

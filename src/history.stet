@@ -17,15 +17,19 @@ pub type Move =
 // All that a move can change.
 data Position { fungus: Fungus, pledges: [Pledge; plot_count] }
 
-// How things stood before a move, and how many of this week's mushrooms were up by then. The
+// A move, how things stood before it, and how many of this week's mushrooms were up by then. The
 // interface copies its state at every key and tick, so the position is shared.
-data Checkpoint { position: Frozen<Position>, mushrooms: Size }
+data Checkpoint { move: Move, position: Frozen<Position>, mushrooms: Size }
 
 // Both lists have the latest last.
 pub type History {
   checkpoints: List<Checkpoint> = [],
   mushrooms: List<Cell> = [],  // the cell that each was asked for near
 }
+
+// A move that has been taken back, the sugar that came back with it, and whether any mushroom was
+// raised after it.
+pub data TakenBack { move: Move, refund: Int, has_kept_mushrooms: Bool }
 
 // Why a move can't be taken back.
 pub type Obstacle = no_move | mushroom
@@ -98,7 +102,7 @@ pub fn History.make(edit self, edit world: World, move: Move) {
   before = position_in(world)
   apply(edit world, move)
   if position_in(world) != before {
-    @checkpoints.push(Checkpoint { position: Frozen.of(before), mushrooms: @mushrooms.size })
+    @checkpoints.push(Checkpoint { move, position: Frozen.of(before), mushrooms: @mushrooms.size })
   }
 }
 
@@ -124,7 +128,7 @@ spec fn with_mushrooms(fungus: Fungus, season: Season, cells: [Cell]) -> Fungus?
 
 // Goes back to before the last move, and raises again any mushrooms that came after it. If one of
 // those can't do without the move, nothing changes.
-pub fn History.take_back(edit self, edit world: World) {
+pub fn History.take_back(edit self, edit world: World) -> TakenBack {
   claim is_players_move(world, old world)
   claim if (old self).moves() == 0 { fails }
   claim if fails {
@@ -138,6 +142,10 @@ pub fn History.take_back(edit self, edit world: World) {
       some(world.fungi[player]),
       with_mushrooms(point.position.fungus, world.season(), @mushrooms[point.mushrooms..]),
     )
+  }
+
+  claim if succeeds {
+    result.refund == world.fungi[player].purse.sugar - (old world).fungi[player].purse.sugar
   }
 
   // **The books balance,** and no point is lost or gained.
@@ -159,20 +167,28 @@ pub fn History.take_back(edit self, edit world: World) {
     me = with_mushroom(me, world.season(), near) else fail Obstacle.mushroom
   }
 
+  taken = TakenBack {
+    move: last.move,
+    refund: me.purse.sugar - world.fungi[player].purse.sugar,
+    has_kept_mushrooms: @mushrooms.size > last.mushrooms,
+  }
+
   (world.fungi[player], world.pledges) = (me, last.position.pledges)
   _ = @checkpoints.pop()
+  taken
 }
 
 // **As if it had never been made.** Any move can be taken back at once. That restores the whole
-// world, and the history too, so the move before it is next.
+// world, and the history too, so the move before it is next. It's that move that is reported.
 pub fn leaves_no_trace(history: History, world: World, move: Move) -> ProofOnly<Bool> {
   claim result
 
   var past = copy history, wood = copy world
   past.make(edit wood, move) catch _ {}
   if past.checkpoints.size == history.checkpoints.size { return proof_only(true) }
-  past.take_back(edit wood) catch _ { return proof_only(false) }
-  proof_only(identical(wood, world) and identical(past, history))
+  taken = past.take_back(edit wood) catch _ { return proof_only(false) }
+  is_reported = taken.move == move and not taken.has_kept_mushrooms
+  proof_only(identical(wood, world) and identical(past, history) and is_reported)
 }
 
 // If a mushroom came after the move, the world is left as that mushroom alone would have left it.
@@ -192,6 +208,7 @@ pub fn keeps_the_mushroom(
 
   var is_needed = false
   without.fruit(player, near) catch _ { is_needed = true }
-  past.take_back(edit wood) catch _ { return proof_only(is_needed) }
-  proof_only(not is_needed and identical(wood, without))
+  taken = past.take_back(edit wood) catch _ { return proof_only(is_needed) }
+  is_reported = taken.move == move and taken.has_kept_mushrooms
+  proof_only(not is_needed and identical(wood, without) and is_reported)
 }

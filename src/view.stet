@@ -44,7 +44,7 @@ fn small_window_message(app: App) -> Text {
 // a key can only quit, ask about leaving or answer.
 fn press(edit app: App, key: Key, mods: Mods, has_room: Bool) -> Bool {
   if mods.has_ctrl { return false }
-  if has_room { app.complaint.clear() }
+  if has_room { app.reply = none }
   match app.page {
     _ if app.is_leaving => if key == :char('y') { ui.quit() } else { app.is_leaving = false }
     _ if key == :char('q') => leave_or_ask(edit app, has_room)

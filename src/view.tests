@@ -1160,7 +1160,8 @@ test "u takes back a mend, but not last week's cut" {
   cut_off = game.app.me().network.cut_off_cells()
   expect broken.contains("Spring 2,") and broken.contains("Sugar 67 ") and cut_off.size == 2
   expect game.type_keys("\r").contains("Sugar 63 ")
-  expect game.type_keys("u") == broken
+  expect game.news_after("u") == "Took back threads that cost 4."
+  expect game.type_keys("z") == broken  // z only clears the reply.
 
   screen = game.type_keys("u")
   expect screen.contains("Sugar 67 ") and screen.contains("nothing to take back")
@@ -1240,8 +1241,10 @@ test "u doesn't take back a mushroom, or the thread that it needs" {
 
 test "u takes back the moves on both sides of a mushroom that doesn't need them" {
   var game = Game.in_autumn(), plain = Game.in_autumn()
-  _ = game.type_keys(".c7dcd\rafx" + "uuuu")
-  expect game.type_keys("") == plain.type_keys(".f")
+  _ = game.type_keys(".c7dcd\rafx")
+  expect game.news_after("u") == "Took back a cut."
+  expect game.news_after("u").ends_with(" Mushrooms stay.")
+  expect game.type_keys("uuz") == plain.type_keys(".f")
   expect game.app.me() == plain.app.me() and game.app.me().score == 1
   expect game.app.world.pledges.sum() == 0
   expect game.type_keys("u").contains("nothing to take back")
@@ -1251,7 +1254,7 @@ test "a mushroom on a thread that's taken back stands where f would have put it"
   var game = Game.in_autumn(), plain = Game.in_autumn()
   _ = game.type_keys("d\rf")
   expect game.app.me().mushrooms == [18]
-  expect game.type_keys("u") == plain.type_keys("df")
+  expect game.type_keys("uz") == plain.type_keys("df")
   expect game.app.me().mushrooms == [17] and game.app.me() == plain.app.me()
 }
 
@@ -1585,4 +1588,13 @@ test "u after a stray f says that it took back a price, and that the mushroom st
   screen = game.type_keys(".".repeat(24) + "wwww\r.sss7fu")
   expect screen.contains("Sugar 129 ") and screen.contains("You 4 ") and game.app.me().score == 1
   expect news_line(screen) == "Took back a price at Oak 4. Mushrooms stay."
+}
+
+test "what u took back covers bad news until the clock passes a week" {
+  var game = Game.at_oaks()
+  expect game.news_after("7ax.d8 u") == "Took back a price at Oak 4."
+  game.wait(17)
+  expect game.news_after("") == "Took back a price at Oak 4."
+  game.wait(1)
+  expect game.news_after("").contains("cut off")
 }

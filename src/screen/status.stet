@@ -124,7 +124,8 @@ fn price_tag(app: App, text: Str, cost: Size) -> Run {
 pub fn message(app: App, width: Size) -> Run {
   if app.is_leaving { return run(leaving_question, bad, bold: true) }
   if app.world.is_over() { return run("The game is over.") }
-  if not app.complaint.is_empty() { return run(app.complaint, bad) }
+  if app.reply is some(:complaint(reason)) { return run(reason, bad) }
+  if app.reply is some(:took_back(report)) { return run(report) }
   week = app.world.week
   recent = app.world.news.filter(news => news.age(week) < news_weeks)
   urgent =
