@@ -1598,3 +1598,15 @@ test "what u took back covers bad news until the clock passes a week" {
   game.wait(1)
   expect game.news_after("").contains("cut off")
 }
+
+test "a bite at a root names the tree" {
+  var game = Game.at_roots(42)
+  expect game.news_after(".".repeat(9)) == "A vole bit your thread at a root of Oak 3."
+}
+
+test "a bite at a root is told while a thread is cut off" {
+  var game = Game.at_roots(243)
+  line = game.news_after(".....dd\rax.")
+  expect line.contains("A vole bit your thread at a root of Oak 3.")
+  expect line.contains("1 thread cut off: m, Enter mends.")
+}
