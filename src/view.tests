@@ -5,6 +5,7 @@ import ./market
 import ./pledge
 import ./rival
 import ./tree { Tree }
+import ./vole { Vole }
 import ./world { player }
 
 type Game {
@@ -543,6 +544,25 @@ fn check_bad_news(line: Str, dead: [Text], is_unpaid: Bool, cut_off: Size) {
   if cut_off > 0 { expect line.contains(" m, ") and line.contains("Enter") }
 }
 
+// The trees at whose roots a vole took a thread that began the week joined. A vole that has just
+// arrived still has all of its 14 weeks.
+fn trees_bitten(before: world.World, now: world.World) -> List<Text> {
+  gnawed = now.voles.filter(one => one.weeks_left < 14).map(one => one.cell)
+  lost = gnawed.filter(cell => before.fungi[player].network.is_joined(cell))
+  now.trees.filter(one => one.roots().any(root => lost.has(root))).map(one => one.name())
+}
+
+// Checks that a line tells of a week's bites at roots, and names each tree once if there's room.
+fn check_bites(line: Str, bitten: [Text], width: Size) {
+  if bitten.is_empty() { return }
+  told = line.split('.').first_where(part => part.contains("oot") and part.contains(" bit")) else ""
+  expect not told.is_empty() and line.size <= width
+
+  named = bitten.map(name => "{told.replace(",", "")} ".count("{name} "))
+  has_room = "{line} at {bitten.join(", ")}".size <= width
+  expect named.all(times => times == 1) or (named.sum() == 0 and not has_room)
+}
+
 // A death that's 0 weeks old was in the week just ended.
 data Death { species: tree.Species, cause: Cause, weeks_old: u8 }
 
@@ -624,6 +644,18 @@ test "no mix of news hides a death, unpaid upkeep or a thread that's cut off" (
 }
 
 // This goes by what became of the trees and the threads, and not by the wood's own list of news.
+// Returns how many trees died, and whether upkeep went unpaid.
+fn check_weeks_news(line: Str, before: world.World, now: world.World) -> (Size, Bool) {
+  me = before.fungi[player]
+  dead = before.trees.filter(one => now.trees[one.plot].number != one.number)
+  income = now.sales.sum(sale => if sale.seller == player { sale.price } else { 0 })
+  is_unpaid = me.purse.sugar + income + 1 < me.upkeep()
+  cut_off = now.fungi[player].network.cut_off_cells().size
+  check_bad_news(line, dead.map(one => one.name()), is_unpaid, cut_off)
+  check_bites(line, trees_bitten(before, now), 79)
+  (dead.size, is_unpaid)
+}
+
 test "every week of a careless player's game tells its bad news" {
   set_time_limit(120s)
 
@@ -638,13 +670,8 @@ test "every week of a careless player's game tells its bad news" {
 
     before = copy game.app.world
     line = news_line(game.type_keys("."))
-    (now, me) = (game.app.world, before.fungi[player])
-    dead = before.trees.filter(one => now.trees[one.plot].number != one.number)
-    income = now.sales.sum(sale => if sale.seller == player { sale.price } else { 0 })
-    is_unpaid = me.purse.sugar + income + 1 < me.upkeep()
-    cut_off = game.app.me().network.cut_off_cells().size
-    check_bad_news(line, dead.map(one => one.name()), is_unpaid, cut_off)
-    deaths += dead.size
+    (dead, is_unpaid) = check_weeks_news(line, before, game.app.world)
+    deaths += dead
     if is_unpaid { unpaid_weeks += 1 }
   }
 
@@ -1609,4 +1636,39 @@ test "a bite at a root is told while a thread is cut off" {
   line = game.news_after(".....dd\rax.")
   expect line.contains("A vole bit your thread at a root of Oak 3.")
   expect line.contains("1 thread cut off: m, Enter mends.")
+}
+
+// Half of the voles that start beside a root step onto it. A crowd's upkeep often can't be paid.
+test "whatever else a week brings, it tells of each bite at a root, and of no other as one" (
+  crowd: Crowd,
+  voles: [u8; tree.plot_count],
+  sugar: u8,
+  is_cut: Bool,
+) {
+  set_time_limit(120s)
+
+  var game = crowd.game()
+  edit wood = game.app.world
+  wood.fungi[player].purse.sugar = sugar
+  if is_cut {
+    wood.fungi[player].network.add(
+      grid.all.filter(cell => grid.row(cell) >= 8 and not wood.soil.stones[cell])
+    )
+  }
+
+  for plot, count in voles {
+    for root in tree.root_sites(plot)[..count % 3] {
+      wood.voles.push(Vole { cell: root - 1, heading: 1 })
+    }
+  }
+
+  before = copy wood
+  line = game.news_after(".")
+  _ = check_weeks_news(line, before, game.app.world)
+  if trees_bitten(before, game.app.world).is_empty() {
+    expect not line.contains("Root") and not line.contains("at a root of")
+  }
+
+  // The market page has its own hints, but the same news.
+  if line.contains(" bit") { expect game.news_after("c") == line }
 }
