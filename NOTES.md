@@ -14,8 +14,8 @@ None.
 6. Phosphorus is never made or lost. It only moves among soil, fungi and trees.
 7. My ledger accounts for every unit of my sugar.
 8. A point is scored only by paying for a mushroom, and is never lost.
-9. No death, unpaid upkeep or cut-off thread is hidden by other news, and nothing runs off the edge
-   of the window.
+9. No death, unpaid upkeep, cut-off thread or fresh bite at a root is hidden by other news, and
+   nothing runs off the edge of the window.
 10. The price shown for a mushroom is what `f` takes.
 11. No tree buys a unit that's set aside for another, and no more is set aside than my store holds.
 12. After `u`, the game goes on exactly as if that move had never been made.
@@ -121,9 +121,13 @@ The ledger and the screen
 - The figure beside my sugar is what the passing of the last week did to it: sales and foraging, less
   the upkeep that I paid. It starts at +0, and moves, mushrooms and `u` leave it alone.
 - The line of news shows all of these together: that upkeep went unpaid in the week just ended and
-  cost a thread, how many threads are cut off and the keys that mend them, and each tree that died
-  in that week, by name and cause. Its words get shorter to fit more names in the picture's width,
-  and any that still don't fit are counted.
+  cost a thread, how many threads are cut off and the keys that mend them, that a vole bit my joined
+  thread at a root in that week, and each tree that died in it, by name and cause. Its words get
+  shorter to fit more names in the picture's width, and any dead that still don't fit are counted.
+- A bite at a root names its tree. On a shared line, the bitten trees are named if there's room for
+  them all after the names of the dead, an earlier week's too. For its other two weeks it's lesser
+  news. A thread counts as joined if it was before that week's bites, and voles bite after trees
+  die, so the tree may be a seedling.
 - News stays up for three weeks. An earlier week's death is shown if there's room beside those, and
   lesser news and hints only if there's none of this. The reason that a key did nothing, what
   `u` took back, the question about leaving and the end of the game cover all news.

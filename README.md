@@ -118,8 +118,8 @@ tests cover light and shade, seedlings, the cost of new threads, voles, witherin
 play, who wins, the keys and the screen.
 
 src/view.tests tries drawn mixes of news, keys and window sizes. It checks that other news hides no
-death, unpaid upkeep or cut-off thread, that the price shown for a mushroom is what `f` takes, and
-that `q` needs a `y` to end a game that's under way. It also checks that three whole games without
-`c` end as they did before there was a market page, and that two without `u` end as they did before
-there was a `u`. After each `u` among random keys, it compares the wood with that week's keys played
-again without the move, and the line of news with that move.
+death, unpaid upkeep, cut-off thread or bite at a root, that the price shown for a mushroom is what
+`f` takes, and that `q` needs a `y` to end a game that's under way. It also checks that three whole
+games without `c` end as they did before there was a market page, and that two without `u` end as
+they did before there was a `u`. After each `u` among random keys, it compares the wood with that
+week's keys played again without the move, and the line of news with that move.

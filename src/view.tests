@@ -537,10 +537,11 @@ fn check_bad_news(line: Str, dead: [Text], is_unpaid: Bool, cut_off: Size) {
   expect named > 0 or dead.is_empty()
 
   if is_unpaid {
-    expect line.split('.').any(part => part.contains("upkeep") and part.contains("thread"))
+    expect line.split('.')
+      .any(part => part.lower_ascii().contains("upkeep") and part.contains("thread"))
   }
 
-  expect (number_before(line, " cut off") else 0) == cut_off
+  expect (number_before(line, " cut") else 0) == cut_off
   if cut_off > 0 { expect line.contains(" m, ") and line.contains("Enter") }
 }
 
@@ -573,7 +574,10 @@ data Trouble {
   is_unpaid: Bool,
   cut_off: u16,
   lesser: [u8; tree.plot_count],
+  bitten_plots: List<tree.Plot> = [],  // at a root, in the week just ended
 }
+
+fn living_name(plot: tree.Plot) -> Text { "Birch {93 + plot}" }
 
 fn Trouble.dead(self) -> List<(Text, Death)> {
   var dead = List<(Text, Death)>()
@@ -596,6 +600,10 @@ fn Trouble.game(self) -> Game {
   }
 
   if @is_unpaid { wood.news.push(world.News { week: 29, event: :died_back }) }
+  for plot in @bitten_plots {
+    wood.news.push(world.News { week: 29, event: :bitten_at_root(living_name(plot)) })
+  }
+
   lesser: List<world.Event> = [
     :won_favor("Oak 99"),
     :lost_favor("Oak 99"),
@@ -614,14 +622,19 @@ fn Trouble.game(self) -> Game {
   game
 }
 
-test "no mix of news hides a death, unpaid upkeep or a thread that's cut off" (
+test "no mix of news hides a death, unpaid upkeep, a thread that's cut off or a bite at a root" (
   trouble: Trouble,
   window: Window,
 ) {
   // Drawn values seldom fill the line, so every death is also tried in one week.
   var at_once = trouble.deaths
   for edit entry in at_once { entry = entry.map(death => Death { ..death, weeks_old: 0 }) }
-  tried = Trouble { ..trouble, deaths: each(trouble.deaths, at_once) }
+  tried = Trouble {
+    ..trouble,
+    deaths: each(trouble.deaths, at_once),
+    bitten_plots: each(trouble.bitten_plots, []),
+  }
+
   var game = tried.game()
   expect game.lines_in(80) == game.lines_in(119)
 
@@ -630,7 +643,12 @@ test "no mix of news hides a death, unpaid upkeep or a thread that's cut off" (
   line = news_line(game.type_keys(""))
   latest = tried.dead().filter(((_, death)) => death.weeks_old == 0).map(((name, _)) => name)
   check_bad_news(line, latest, tried.is_unpaid, game.app.me().network.cut_off_cells().size)
-  if not tried.is_unpaid { expect not line.contains("upkeep") }
+  check_bites(
+    line,
+    Set.of(tried.bitten_plots).keys().map(living_name),
+    min(size.0 / 40, 5) * 40 - 1,
+  )
+  if not tried.is_unpaid { expect not line.lower_ascii().contains("upkeep") }
 
   for (name, death) in tried.dead() {
     if cause_told(line, name) is some(cause) {
@@ -696,6 +714,35 @@ test "the fullest line still names a tree, and a wider picture names more" {
   expect news_line(game.type_keys(""))
     == "Unpaid upkeep cost a thread. 123 threads cut off: m, Enter mends. Shade killed "
       + "Hazel 11, Hazel 12, Hazel 13, Hazel 14, Hazel 15, Hazel 16, Hazel 17."
+}
+
+test "a bite at a root gives up its tree's name before any of the dead does" {
+  shaded = Death { species: :hazel, cause: :shade, weeks_old: 0 }
+  (dead, is_unpaid, cut_off, line) = each(
+    (1, false, 3, "3 cut off: m, Enter mends. Root bitten at Birch 93. Shade killed Hazel 11."),
+    (3, false, 3, "3 cut off: m, Enter. Root bit. Shade killed Hazel 11, Hazel 12, Hazel 13."),
+    (1, true, 3, "Unpaid upkeep: -1 thread. 3 cut off: m, Enter. Root bit. Shade killed Hazel 11."),
+    (
+      7,
+      true,
+      123,
+      "Upkeep: -1 thread. 123 cut: m, Enter. Root bit. Shade killed Hazel 11. +6 dead",
+    ),
+  )
+
+  var deaths: [Death?; tree.plot_count] = [none; 7]
+  for plot in 0..dead { deaths[plot] = shaded }
+  trouble = Trouble {
+    deaths,
+    first_number: 10,
+    is_unpaid,
+    cut_off: u16(cut_off),
+    lesser: [0; 7],
+    bitten_plots: [0],
+  }
+
+  var game = trouble.game()
+  expect game.news_after("") == line
 }
 
 test "a death stays up for three weeks, whatever lesser news follows it" {
@@ -1671,4 +1718,19 @@ test "whatever else a week brings, it tells of each bite at a root, and of no ot
 
   // The market page has its own hints, but the same news.
   if line.contains(" bit") { expect game.news_after("c") == line }
+}
+
+test "a bite at a root is lesser news for its other two weeks" {
+  var game = Game.at_roots(42)
+  _ = game.type_keys(".".repeat(9))
+  game.app.world.voles.clear()
+  for _ in 0..2 {
+    expect game.news_after(".") == "A vole bit your thread at a root of Oak 3."
+
+    var troubled = Game { app: game.app }
+    expect troubled.news_after("ss\rwx")
+      .ends_with("cut off and withering. Press m, then Enter, to mend.")
+  }
+
+  expect not game.news_after(".").contains("vole")
 }

@@ -7,6 +7,7 @@ import ./fungus { Fungus, Refusal }
 import ./grid { Cell }
 import ./ledger { Ledger }
 import ./market { Price, Purse, Sale, paid_to, sold_by }
+import ./network { Network }
 import ./pledge { Due, Pledge }
 import ./soil { Soil }
 import ./tree {
@@ -39,6 +40,7 @@ pub type Event =
   | blown_down(Text)
   | died_back
   | bitten
+  | bitten_at_root(Text)  // where the thread was joined
 
 pub data News { week: Size, event: Event }
 
@@ -570,16 +572,18 @@ fn World.move_voles(edit self) {
   claim every who: Partner { @fungi[who].purse == (old @fungi)[who].purse }
 
   @voles.retain(vole => not vole.has_left())
+  unbitten = copy @fungi[player].network
   for i in 0..@voles.size {
     @voles[i].tunnel(edit @rng, @soil)
-    if @bite(@voles[i].cell) { @voles[i].bites_left -= 1 }
+    if @bite(@voles[i].cell, unbitten) { @voles[i].bites_left -= 1 }
   }
 
   if @season() != :winter and @rng.chance(vole_chance) { @voles.push(Vole.new(edit @rng)) }
 }
 
-// Severs every fungus's thread in a cell, and returns whether there were any.
-fn World.bite(edit self, cell: Cell) -> Bool {
+// Severs every fungus's thread in a cell, and returns whether there were any. The news goes by
+// the player's threads before this week's bites, so that one bite can't hide what another took.
+fn World.bite(edit self, cell: Cell, unbitten: Network) -> Bool {
   claim is_conserved(self, old self)
   claim every who: Partner { @fungi[who].purse == (old @fungi)[who].purse }
 
@@ -592,7 +596,12 @@ fn World.bite(edit self, cell: Cell) -> Bool {
   for who in 0..partner_count {
     if not @fungi[who].network.sever(cell) { continue }
     has_bitten = true
-    if who == player { @report(:bitten) }
+    if who != player { continue }
+    if unbitten.is_joined(cell) and @root_owner(cell) is some(plot) {
+      @report(:bitten_at_root(@trees[plot].name()))
+    } else {
+      @report(:bitten)
+    }
   }
 
   has_bitten

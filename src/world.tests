@@ -160,13 +160,32 @@ test "a bite stops the trade beyond it, until it's mended" {
   var world = selling_to([2])
   root = root_sites(2)[0]
   link = world.fungi[player].network.route(root)?.next else panic("the root is joined")
-  expect world.bite(link) and world.has_reported(:bitten)
+  expect world.bite(link, world.fungi[player].network) and world.has_reported(:bitten)
   expect world.fungi[player].network.cut_off_cells() == [root]
   world.pass_week()
   expect world.sales.is_empty()
   world.grow(player, root)
   world.pass_week()
   expect world.sales.size == 2
+}
+
+test "a bite at a root names its tree if the thread was joined before that week's bites" {
+  var world = selling_to([2])
+  (root, joined) = (root_sites(2)[0], copy world.fungi[player].network)
+  link = joined.route(root)?.next else panic("the root is joined")
+  expect world.bite(link, joined)
+
+  var next_week = copy world
+  expect world.bite(root, joined) and world.has_reported(:bitten_at_root(world.trees[2].name()))
+  expect next_week.bite(root, next_week.fungi[player].network)
+  expect next_week.news.map(news => news.event) == [:bitten, :bitten]
+}
+
+test "a bite where a root has yet to grow is like any other" {
+  var world = selling_to([])
+  world.fungi[player].network.add(grid.all)
+  expect world.bite(root_sites(2)[2], world.fungi[player].network)
+  expect world.news.map(news => news.event) == [:bitten]
 }
 
 test "a vole leaves after two bites" {

@@ -128,8 +128,10 @@ pub fn message(app: App, width: Size) -> Run {
   if app.reply is some(:took_back(report)) { return run(report) }
   week = app.world.week
   recent = app.world.news.filter(news => news.age(week) < news_weeks)
-  urgent =
-    recent.filter(news => news.is_death() or (news.event == :died_back and news.age(week) == 0))
+  urgent = recent.filter(news => {
+    news.is_death() or (news.event is :died_back | :bitten_at_root(_) and news.age(week) == 0)
+  })
+
   cut_off = app.me().network.cut_off_cells().size
 
   // Bad news gets a full sentence if it comes alone, and otherwise shares the line.
@@ -164,6 +166,7 @@ fn announcement(event: Event) -> Run {
     :blown_down(name) => run("A gale has felled {name}, and light floods the gap.")
     :died_back => run("Your upkeep went unpaid, and that cost you your farthest thread.", bad)
     :bitten => run("A vole bit through one of your threads.", bad)
+    :bitten_at_root(name) => run("A vole bit your thread at a root of {name}.", bad)
   }
 }
 
