@@ -113,9 +113,10 @@ and the proofs don't rule those out. They describe the calls that return.
 
 ## What's only tested
 src/week.tests compares every week of whole games with a plain version of the rules. That covers the
-turns to mine and to buy, pledges, growth, dying back, autumn leaves and the deaths of trees. Other
-tests cover light and shade, seedlings, the cost of new threads, voles, withering, how the rivals
-play, who wins, the keys and the screen.
+turns to mine and to buy, pledges, growth, dying back, autumn leaves, the deaths of trees, each
+tree's share of overhead, and where the screen says "ran out". Other tests cover light and shade,
+seedlings, the cost of new threads, voles, withering, how the rivals play, who wins, the keys and the
+screen.
 
 src/view.tests tries drawn mixes of news, keys and window sizes. It checks that other news hides no
 death, unpaid upkeep, cut-off thread or bite at a root, that the price shown for a mushroom is what
@@ -123,3 +124,5 @@ death, unpaid upkeep, cut-off thread or bite at a root, that the price shown for
 games without `c` end as they did before there was a market page, and that two without `u` end as
 they did before there was a `u`. After each `u` among random keys, it compares the wood with that
 week's keys played again without the move, and the line of news with that move.
+After drawn keys, it checks that the figure beside your sugar is last week's change in it, and that
+a dead tree's line of the ledger stands.

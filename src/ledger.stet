@@ -14,6 +14,8 @@ pub data Account {
 
 // The units that count in sharing out overhead, which a closed account takes no more of.
 fn Account.open_units(self) -> Size {
+  claim (result > 0) == (@final_share is none and @units > 0)
+
   if @final_share is none { @units } else { 0 }
 }
 
@@ -98,6 +100,10 @@ pub fn Ledger.lines(self) -> List<Line> {
     shared = due
   }
 
+  // Every account has been counted, so all of the rest has been shared if any could be.
+  prove units == all_units
+  prove shared == if all_units == 0 { 0 } else { rest }
+  prove lines.sum(line => line.account.final_share else 0) == @overhead - rest
   lines.sorted_by(line => -line.profit())
 }
 
