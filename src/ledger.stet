@@ -93,6 +93,9 @@ pub fn Ledger.lines(self) -> List<Line> {
     invariant lines.sum(line => line.overhead)
       == shared + lines.sum(line => line.account.final_share else 0)
     invariant shared == if all_units == 0 { 0 } else { rest * units / all_units }
+    invariant units == @accounts.values()[..lines.size].sum(done => done.open_units())
+    invariant lines.sum(line => line.account.final_share else 0)
+      == @accounts.values()[..lines.size].sum(done => done.final_share else 0)
 
     units += account.open_units()
     due = if all_units == 0 { 0 } else { rest * units / all_units }
