@@ -1,35 +1,12 @@
-// A Session runs the view with no terminal.
 import random
 import ./calendar
 import ./market
 import ./pledge
 import ./rival
 import ./tree { Tree }
+import ./view/game { Crowd, Game, Window, news_line, screen_after, words_of_line }
 import ./vole { Vole }
 import ./world { player }
-
-type Game {
-  app: App = App { ..App.new(1), page: :wood },
-  session: ui.Session = ui.Session.new((80, 24)),
-}
-
-// Returns the text on the screen after these keys.
-fn Game.type_keys(edit self, keys: Str) -> Text {
-  @session.send_keys(keys, uses_alt: false)
-  @session.render((edit provider) => with ui.View = edit provider { show(edit @app) }).text()
-}
-
-fn Game.wait(edit self, ticks: Int) {
-  for _ in 0..ticks {
-    @session.advance(tick_time)
-    _ = @type_keys("")
-  }
-}
-
-fn screen_after(keys: Str) -> Text {
-  var game = Game {}
-  game.type_keys(keys)
-}
 
 test "a first sale: go to a root, grow to it, set a price and pass a week" {
   var game = Game {}
@@ -129,11 +106,6 @@ test "time stands still on the help and the market page, and while it asks about
   expect game.app.world.week == 1
 }
 
-fn words_of_line(screen: Str, start: Str) -> Text {
-  line = screen.lines().first_where(line => line.trim().starts_with(start)) else return ""
-  line.words().list().join(" ")
-}
-
 test "the ledger shows which partnerships paid" {
   var game = Game {}
   expect game.type_keys("l").contains("no partnerships yet")
@@ -173,14 +145,6 @@ test "a long ledger scrolls to its end, while time stands still" {
   expect game.type_keys("sssss").contains("Oak 34") and game.app.ledger_scroll == 3
   game.wait(40)
   expect game.app.world.week == 0
-}
-
-// The screen after the last week, which the rivals begin with 100 mushrooms each.
-fn Game.finish(edit self, score: Size) -> Text {
-  @app.world.week = calendar.total_weeks - 1
-  for who, points in [score, 100, 100] { @app.world.fungi[who].score = points }
-  for who in 1..3 { @app.world.fungi[who].purse.sugar = 0 }
-  @type_keys(".")
 }
 
 test "the game ends on the ledger, which names the winners" {
@@ -361,34 +325,6 @@ test "a seedling isn't shown to have bought what the tree before it did" {
   expect screen.contains("You 4 sold 0")
 }
 
-// The wood in any week, with every fungus at every root.
-data Crowd {
-  seed: u32,
-  week: u8,
-  heights: [u8; tree.plot_count],
-  is_dying: [Bool; tree.plot_count],
-  prices: [Price; tree.partner_count],
-  stores: [u8; tree.partner_count],
-}
-
-fn Crowd.game(self) -> Game {
-  var game = Game { app: App { ..App.new(@seed), page: :wood } }
-  edit world = game.app.world
-  world.week = @week
-  for plot, edit one in world.trees {
-    one.height = 1 + @heights[plot] % one.species.max_height
-    if @is_dying[plot] { one.hungry_weeks = 99 }
-  }
-
-  for who, edit one in world.fungi {
-    one.network.add(grid.all.filter(cell => grid.row(cell) <= 6 and not world.soil.stones[cell]))
-    one.asks = [some(@prices[who]); grid.cell_count]
-    one.purse.phosphorus = @stores[who] % 41
-  }
-
-  game
-}
-
 // The number after a + that's in the sky just right of a trunk, at 80 by 24.
 fn paid_over(screen: Str, trunk: grid.Column) -> Int {
   for line in screen.lines()[1..9] {
@@ -446,12 +382,6 @@ test "the last bid at a busy tree isn't cut off by the edge of the smallest wind
   expect game.type_keys(".x").contains("Amethyst 5/5/5 ran out")
 }
 
-// The screen's lines in a window this wide, without their margins.
-fn Game.lines_in(edit self, columns: Size) -> List<Text> {
-  @session.resize((columns, 24))
-  @type_keys("").lines().map(line => Text(line.trim()))
-}
-
 // The picture is the same size up to 119 columns, so a window that wide only adds margins.
 test "the smallest window shows all that a wider one does" (crowd: Crowd, choices: List<u8>) {
   set_time_limit(120s)
@@ -470,13 +400,6 @@ test "the smallest window shows all that a wider one does" (crowd: Crowd, choice
     _ = game.type_keys("{keys[choice % keys.size]}")
     expect game.lines_in(80) == game.lines_in(119)
   }
-}
-
-// A game that has just left its first page.
-fn Game.new(seed: u32) -> Game {
-  var game = Game { app: App.new(seed) }
-  _ = game.type_keys("\r")
-  game
 }
 
 test "a death is told while a thread is cut off" {
@@ -499,18 +422,6 @@ test "unpaid upkeep is told while a thread is cut off" {
   screen = game.type_keys(".")
   expect screen.contains("Sugar 0 ") and screen.contains("for 23 threads")
   expect screen.contains("Unpaid upkeep cost a thread.") and screen.contains("1 thread cut off")
-}
-
-// A window of 80 by 24 or larger.
-data Window { extra_columns: u8, extra_rows: u8 }
-
-fn Window.size(self) -> (Int, Int) { (80 + Int(@extra_columns), 24 + @extra_rows % 32) }
-
-// The line of news is just above the line of keys.
-fn news_line(screen: Str) -> Text {
-  lines = screen.lines()
-  keys = lines.find_where(line => line.contains("Tab root")) else panic("the wood shows its keys")
-  lines[keys - 1].trim()
 }
 
 fn number_before(line: Str, phrase: Str) -> Int? {
@@ -896,13 +807,6 @@ test "with u too, a seed and its keys give the game that they always have" {
   expect ending_with_u(42) == [[657, 24, 1250, 5], [2416, 118, 132, 73], [2813, 137, 0, 90]]
 }
 
-// Joins a root of the third tree and one of the fourth, and opens the market page on the fourth.
-fn Game.at_market(seed: u32) -> Game {
-  var game = Game.new(seed)
-  _ = game.type_keys("wa\rdd\rc")
-  game
-}
-
 // What the market page says of one tree, at 80 by 24.
 data Listing { is_chosen: Bool, name: Text, figures: List<Int>, prices: Text }
 
@@ -1181,16 +1085,6 @@ test "the help explains the market page, down to its last line" {
   expect help.contains("the market page") and help.contains("pledge ⚑")
   expect help.contains("so that others can't buy first") and help.contains("Enter go to the wood")
 }
-
-// Joins a root of the third tree and one of the fourth, and leaves the cursor on the second.
-fn Game.at_roots(seed: u32) -> Game {
-  var game = Game.new(seed)
-  _ = game.type_keys("wa\rdd\r")
-  game
-}
-
-// The root of Oak 3 costs 9 sugar, and that of Oak 4 costs 5.
-fn Game.at_oaks() -> Game { Game.at_roots(28) }
 
 fn Game.threads(self) -> Size { grid.all.count(cell => @app.me().network.has(cell)) }
 
