@@ -402,6 +402,13 @@ test "the smallest window shows all that a wider one does" (crowd: Crowd, choice
   }
 }
 
+test "the line of news has the same place in the wood and on the market page" {
+  var game = Game.at_oaks()
+  screen = game.type_keys(each("ax", "axc"))
+  expect news_line(screen).starts_with("2 threads are cut off")
+  expect screen.lines()[22].trim_end() == " {news_line(screen)}"
+}
+
 test "a death is told while a thread is cut off" {
   var game = Game.new(11)
   screen = game.type_keys(".".repeat(42) + "ss\rwx.")
@@ -653,7 +660,7 @@ test "a bite at a root gives up its tree's name before any of the dead does" {
   }
 
   var game = trouble.game()
-  expect game.news_after("") == line
+  expect news_line(game.type_keys("")) == line
 }
 
 test "a death stays up for three weeks, whatever lesser news follows it" {
@@ -855,14 +862,14 @@ test "up and down choose a tree, and stop at the ends" {
 
 test "the market page has the wood's top line and news, and every tree's figures" (crowd: Crowd) {
   var game = crowd.game()
-  wood = game.type_keys(".").lines().map(line => Text(line))
+  wood = game.type_keys(".")
   screen = game.type_keys("c")
-  expect screen.lines()[0] == wood[0]
+  expect screen.lines()[0] == wood.lines()[0]
 
   // Only a hint may differ, and it shows only when there's no news.
   has_news = game.app.world.news.any(news => news.age(game.app.world.week) < 3)
   if has_news or not game.app.me().network.cut_off_cells().is_empty() {
-    expect screen.lines()[22] == wood[22]
+    expect news_line(screen) == news_line(wood)
   }
 
   for one in game.app.world.trees {
@@ -1128,7 +1135,7 @@ test "u takes back a mend, but not last week's cut" {
   cut_off = game.app.me().network.cut_off_cells()
   expect broken.contains("Spring 2,") and broken.contains("Sugar 67 ") and cut_off.size == 2
   expect game.type_keys("\r").contains("Sugar 63 ")
-  expect game.news_after("u") == "Took back threads that cost 4."
+  expect news_line(game.type_keys("u")) == "Took back threads that cost 4."
   expect game.type_keys("z") == broken  // z only clears the reply.
 
   screen = game.type_keys("u")
@@ -1210,8 +1217,8 @@ test "u doesn't take back a mushroom, or the thread that it needs" {
 test "u takes back the moves on both sides of a mushroom that doesn't need them" {
   var game = Game.in_autumn(), plain = Game.in_autumn()
   _ = game.type_keys(".c7dcd\rafx")
-  expect game.news_after("u") == "Took back a cut."
-  expect game.news_after("u").ends_with(" Mushrooms stay.")
+  expect news_line(game.type_keys("u")) == "Took back a cut."
+  expect news_line(game.type_keys("u")).ends_with(" Mushrooms stay.")
   expect game.type_keys("uuz") == plain.type_keys(".f")
   expect game.app.me() == plain.app.me() and game.app.me().score == 1
   expect game.app.world.pledges.sum() == 0
@@ -1375,7 +1382,7 @@ test "the help names u, and still has the keys that share a line to make room" {
 // The hint in the wood, and then on the market page.
 fn Game.hints(edit self) -> (Text, Text) {
   in_wood = news_line(@type_keys(""))
-  (in_wood, @type_keys("c").lines()[22].trim())
+  (in_wood, news_line(@type_keys("c")))
 }
 
 test "the market page's hint doesn't say to press Space, and the wood's still does" {
@@ -1534,21 +1541,18 @@ test "whatever I press, a dead tree's figures stand, and the ledger accounts for
   }
 }
 
-// The line of news, in the wood or on the market page, at 80 by 24.
-fn Game.news_after(edit self, keys: Str) -> Text { @type_keys(keys).lines()[22].trim() }
-
 test "u says that it took back a cut" {
   var game = Game.at_oaks()
-  expect game.news_after("axu") == "Took back a cut."
+  expect news_line(game.type_keys("axu")) == "Took back a cut."
 }
 
 test "u on the market page names each move that it takes back, until the next key" {
   var game = Game.at_oaks()
-  expect game.news_after("c7du") == "Took back a change of pledge at Oak 4."
-  expect game.news_after("u") == "Took back a price at Oak 4."
-  expect game.news_after("u") == "Took back threads that cost 5."
-  expect game.news_after("u") == "Took back threads that cost 9."
-  expect game.news_after("c").starts_with("Find a customer: Tab goes to a root")
+  expect news_line(game.type_keys("c7du")) == "Took back a change of pledge at Oak 4."
+  expect news_line(game.type_keys("u")) == "Took back a price at Oak 4."
+  expect news_line(game.type_keys("u")) == "Took back threads that cost 5."
+  expect news_line(game.type_keys("u")) == "Took back threads that cost 9."
+  expect news_line(game.type_keys("c")).starts_with("Find a customer: Tab goes to a root")
 }
 
 test "u after a stray f says that it took back a price, and that the mushroom stays" {
@@ -1560,21 +1564,21 @@ test "u after a stray f says that it took back a price, and that the mushroom st
 
 test "what u took back covers bad news until the clock passes a week" {
   var game = Game.at_oaks()
-  expect game.news_after("7ax.d8 u") == "Took back a price at Oak 4."
+  expect news_line(game.type_keys("7ax.d8 u")) == "Took back a price at Oak 4."
   game.wait(17)
-  expect game.news_after("") == "Took back a price at Oak 4."
+  expect news_line(game.type_keys("")) == "Took back a price at Oak 4."
   game.wait(1)
-  expect game.news_after("").contains("cut off")
+  expect news_line(game.type_keys("")).contains("cut off")
 }
 
 test "a bite at a root names the tree" {
   var game = Game.at_roots(42)
-  expect game.news_after(".".repeat(9)) == "A vole bit your thread at a root of Oak 3."
+  expect news_line(game.type_keys(".".repeat(9))) == "A vole bit your thread at a root of Oak 3."
 }
 
 test "a bite at a root is told while a thread is cut off" {
   var game = Game.at_roots(243)
-  line = game.news_after(".....dd\rax.")
+  line = news_line(game.type_keys(".....dd\rax."))
   expect line.contains("A vole bit your thread at a root of Oak 3.")
   expect line.contains("1 thread cut off: m, Enter mends.")
 }
@@ -1604,14 +1608,14 @@ test "whatever else a week brings, it tells of each bite at a root, and of no ot
   }
 
   before = copy wood
-  line = game.news_after(".")
+  line = news_line(game.type_keys("."))
   _ = check_weeks_news(line, before, game.app.world)
   if trees_bitten(before, game.app.world).is_empty() {
     expect not line.contains("Root") and not line.contains("at a root of")
   }
 
   // The market page has its own hints, but the same news.
-  if line.contains(" bit") { expect game.news_after("c") == line }
+  if line.contains(" bit") { expect news_line(game.type_keys("c")) == line }
 }
 
 test "a bite at a root is lesser news for its other two weeks" {
@@ -1619,12 +1623,12 @@ test "a bite at a root is lesser news for its other two weeks" {
   _ = game.type_keys(".".repeat(9))
   game.app.world.voles.clear()
   for _ in 0..2 {
-    expect game.news_after(".") == "A vole bit your thread at a root of Oak 3."
+    expect news_line(game.type_keys(".")) == "A vole bit your thread at a root of Oak 3."
 
     var troubled = Game { app: game.app }
-    expect troubled.news_after("ss\rwx")
+    expect news_line(troubled.type_keys("ss\rwx"))
       .ends_with("cut off and withering. Press m, then Enter, to mend.")
   }
 
-  expect not game.news_after(".").contains("vole")
+  expect not news_line(game.type_keys(".")).contains("vole")
 }

@@ -30,10 +30,10 @@ pub fn Game.at_roots(seed: u32) -> Game {
 // The root of Oak 3 costs 9 sugar, and that of Oak 4 costs 5.
 pub fn Game.at_oaks() -> Game { Game.at_roots(28) }
 
-// Joins a root of the third tree and one of the fourth, and opens the market page on the fourth.
+// The market page is open on the fourth tree.
 pub fn Game.at_market(seed: u32) -> Game {
-  var game = Game.new(seed)
-  _ = game.type_keys("wa\rdd\rc")
+  var game = Game.at_roots(seed)
+  _ = game.type_keys("c")
   game
 }
 
@@ -74,10 +74,11 @@ pub fn words_of_line(screen: Str, start: Str) -> Text {
   line.words().list().join(" ")
 }
 
-// The line of news is just above the line of keys.
+// The line of news is just above the line of keys, in the wood and on the market page.
 pub fn news_line(screen: Str) -> Text {
   lines = screen.lines()
-  keys = lines.find_where(line => line.contains("Tab root")) else panic("the wood shows its keys")
+  keys = lines.find_where(line => line.contains("Tab root") or line.contains("↑↓ tree"))
+    else panic("this page has no news")
   lines[keys - 1].trim()
 }
 
