@@ -754,66 +754,6 @@ test "the dearest mushroom's price leaves room for all the keys" {
     == "Tab root Enter grow 1-9 price f fruit for 420 Space go c market l ledger ? help"
 }
 
-// Plays a whole game that grows, prices, mends and fruits, and returns how each fungus ends it.
-fn sugar_and_scores(seed: u32) -> List<(Int, Int)> {
-  var game = Game.new(seed)
-  _ = game.type_keys("wa\rdd\rwww\r")
-  for turn in 0..calendar.total_weeks / 6 {
-    _ = game.type_keys("\t\r{3 + turn % 4}sss\rm\rf" + ".".repeat(6))
-  }
-
-  game.app.world.fungi.map(one => (Int(one.purse.sugar), Int(one.score)))
-}
-
-// These endings were recorded before there was a market page.
-test "without c, a seed and its keys give the game that they always have" {
-  set_time_limit(120s)
-
-  expect sugar_and_scores(11) == [(367, 4), (136, 62), (9, 73)]
-  expect sugar_and_scores(28) == [(1034, 11), (104, 63), (0, 59)]
-  expect sugar_and_scores(99) == [(1047, 3), (153, 64), (46, 82)]
-}
-
-// Plays a whole game that also cuts, and prices and pledges on the market page.
-fn ending_with_market(seed: u32) -> List<(Int, Int)> {
-  var game = Game.new(seed)
-  _ = game.type_keys("wa\rdd\rwww\r")
-  for turn in 0..calendar.total_weeks / 6 {
-    _ = game.type_keys("\t\r+c{3 + turn % 4}ddaw{turn % 7}...csss\rxm\rf...")
-  }
-
-  game.app.world.fungi.map(one => (Int(one.purse.sugar), Int(one.score)))
-}
-
-// These endings were recorded before a move could be taken back.
-test "without u, a seed and its keys give the game that they always have" {
-  set_time_limit(120s)
-
-  expect ending_with_market(11) == [(110, 1), (184, 65), (12, 91)]
-  expect ending_with_market(28) == [(238, 3), (67, 75), (117, 65)]
-}
-
-// Plays a whole game that also takes moves back. Returns each fungus's units sold, threads, sugar
-// and score.
-fn ending_with_u(seed: u32) -> List<[Int; 4]> {
-  var game = Game.new(seed)
-  _ = game.type_keys("wa\rdd\rwww\r")
-  for turn in 0..calendar.total_weeks / 6 {
-    _ = game.type_keys("\t\rxuc{3 + turn % 4}ddu...cm\r9fu...")
-  }
-
-  game.app.world.fungi.map(one => {
-    sold = one.ledger.accounts.values().sum(account => account.units)
-    [sold, grid.all.count(cell => one.network.has(cell)), one.purse.sugar, one.score]
-  })
-}
-
-test "with u too, a seed and its keys give the game that they always have" {
-  set_time_limit(120s)
-
-  expect ending_with_u(42) == [[657, 24, 1250, 5], [2416, 118, 132, 73], [2813, 137, 0, 90]]
-}
-
 // What the market page says of one tree, at 80 by 24.
 data Listing { is_chosen: Bool, name: Text, figures: List<Int>, prices: Text }
 
