@@ -6,6 +6,7 @@ import /src/grid
 import /src/market { Price }
 import /src/tree
 import /src/view
+import /src/world
 
 // A Session runs the view with no terminal.
 pub data Game {
@@ -48,6 +49,14 @@ pub fn Game.wait(edit self, ticks: Int) {
     @session.advance(tick_time)
     _ = @type_keys("")
   }
+}
+
+// The names of the sellers and their prices, for each unit that a tree bought last week.
+pub fn Game.bought(self, plot: tree.Plot) -> List<Text> {
+  wood = @app.world
+  wood.sales
+    .filter(sale => sale.buyer == wood.trees[plot].number)
+    .map(sale => "{world.names[sale.seller]} {sale.price}")
 }
 
 // The screen after the last week, which the rivals begin with 100 mushrooms each.
