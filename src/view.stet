@@ -42,7 +42,7 @@ fn small_window_message(app: App) -> Text {
 
 // Returns false for a key that's left to the library, such as Ctrl-C. In a window that's too small,
 // a key can only quit, ask about leaving or answer.
-fn press(edit app: App, key: Key, mods: Mods, has_room: Bool) -> Bool {
+internal fn press(edit app: App, key: Key, mods: Mods, has_room: Bool) -> Bool {
   if mods.has_ctrl { return false }
   if has_room { app.reply = none }
   match app.page {
