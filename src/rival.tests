@@ -1,7 +1,7 @@
 import ./fungus
 import ./market { Purse }
 import ./tree { root_sites }
-import ./world { player }
+import ./world { player, total_phosphorus }
 
 const root = root_sites(3)[0]
 
@@ -52,17 +52,12 @@ test "a rival mends its way to a customer" {
   expect world.fungi[1].network.is_joined(root)
 }
 
-fn phosphorus(world: World) -> Int {
-  held = world.trees.map(tree => tree.purse) + world.fungi.map(one => one.purse)
-  world.soil.deposits.sum() + held.sum(purse => purse.phosphorus)
-}
-
 test "in a whole game the rivals thrive, no phosphorus is lost and their ledgers balance" {
   var world = World.new(each(0..4))
-  total = phosphorus(world)
+  total = total_phosphorus(world)
   while not world.is_over() {
     play_week(edit world)
-    expect phosphorus(world) == total
+    expect total_phosphorus(world) == total
     expect world.fungi.all(one => one.purse.sugar == fungus.starting_sugar + one.ledger.balance())
   }
 

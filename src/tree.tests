@@ -67,3 +67,6 @@ test "hunger builds in deep shade, and eases in the light" {
   tree.bask(30, :spring)
   expect tree.hungry_weeks == 4
 }
+
+// Leaves a tree so hungry that it starves as the week ends, even if that week's light is good.
+pub fn kill_this_week(edit tree: Tree) { tree.hungry_weeks = weeks_to_starve + 1 }

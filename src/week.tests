@@ -12,7 +12,7 @@ import ./market { Price, Purse }
 import ./pledge { Pledge }
 import ./rival { Temper }
 import ./screen/status
-import ./tree { Partner, Plot, Tree, partners }
+import ./tree { Partner, Plot, Tree, kill_this_week, partners }
 import ./world { World, names, player }
 
 // `buyer` is the tree's number.
@@ -323,6 +323,16 @@ test "so does each week of a game in which the player's pledges keep changing" {
   expect contested_weeks >= 10
 }
 
+// Every fungus has a thread in every cell, down as far as the deepest root.
+fn crowded_wood(seed: Int) -> World {
+  var world = World.new(seed)
+  for edit one in world.fungi {
+    one.network.add(grid.all.filter(cell => grid.row(cell) <= 6))
+  }
+
+  world
+}
+
 // A fungus's store, and the same price at every root.
 data Stall { sugar: u8, phosphorus: u8, price: Price? }
 
@@ -333,12 +343,10 @@ test "so does a crowded wood, where every fungus starts at every root and soon c
   heights: [u8; 7],
   cuts: List<(Partner, Cell)>,
 ) {
-  var world = World.new(seed)
-  world.week = week
+  var world = World { ..crowded_wood(seed), week }
   for plot, edit tree in world.trees { tree.height = 1 + heights[plot] % tree.species.max_height }
   for who, stall in stalls {
     edit one = world.fungi[who]
-    one.network.add(grid.all.filter(cell => grid.row(cell) <= 6))
     one.purse = Purse { sugar: stall.sugar, phosphorus: stall.phosphorus }
     one.asks = [stall.price; grid.cell_count]
   }
@@ -353,11 +361,8 @@ test "so does a crowded wood with pledges, and the trees before a pledged one le
   week: u8,
   pledges: [Pledge; 7],
 ) {
-  var world = World { ..World.new(seed), week, pledges }, rng = random.new(seed)
+  var world = World { ..crowded_wood(seed), week, pledges }, rng = random.new(seed)
   for edit tree in world.trees { tree.height = 1 + rng.below(tree.species.max_height) }
-  for edit one in world.fungi {
-    one.network.add(grid.all.filter(cell => grid.row(cell) <= 6))
-  }
 
   for _ in 0..8 {
     world.soil.deposits = [0; grid.cell_count]
@@ -384,15 +389,14 @@ test "overhead is shared by the plain rule, whether trees die together or one af
   weeks_to_live: [u8; 7],
   prices: [Price?; 3],
 ) {
-  var world = World.new(seed)
+  var world = crowded_wood(seed)
   for who, edit one in world.fungi {
-    one.network.add(grid.all.filter(cell => grid.row(cell) <= 6))
     (one.purse.sugar, one.asks) = (1000, [prices[who]; grid.cell_count])
   }
 
   for week in 0..6 {
     for plot, edit tree in world.trees {
-      if weeks_to_live[plot] % 5 == week { tree.hungry_weeks = 99 }
+      if weeks_to_live[plot] % 5 == week { kill_this_week(edit tree) }
     }
 
     before = copy world

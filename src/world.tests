@@ -15,6 +15,11 @@ fn World.pass_weeks(edit self, count: Size) {
 
 fn World.has_reported(self, event: Event) -> Bool { @news.any(news => news.event == event) }
 
+pub fn total_phosphorus(world: World) -> Int {
+  held = world.trees.map(tree => tree.purse) + world.fungi.map(one => one.purse)
+  world.soil.deposits.sum() + held.sum(purse => purse.phosphorus)
+}
+
 test "a seed repeats its wood" {
   expect World.new(7).soil == World.new(7).soil and World.new(7).soil != World.new(8).soil
 }
@@ -138,9 +143,9 @@ test "a gale fells a full-grown tree, and its phosphorus goes back to the soil" 
     purse: Purse { phosphorus: 90 },
   }
 
-  total = world.phosphorus()
+  total = total_phosphorus(world)
   world.pass_weeks(calendar.total_weeks)
-  expect world.has_reported(:blown_down("Oak 1")) and world.phosphorus() == total
+  expect world.has_reported(:blown_down("Oak 1")) and total_phosphorus(world) == total
 }
 
 test "mushrooms are gone by spring, but still count" {
@@ -294,12 +299,6 @@ test "leaves return a twentieth of a tree's phosphorus to the soil under it, eac
   expect under_plot_3.sum(cell => world.soil.deposits[cell]) == shed
 }
 
-fn World.phosphorus(self) -> Int {
-  @soil.deposits.sum()
-    + @trees.sum(tree => tree.purse.phosphorus)
-    + @fungi.sum(one => one.purse.phosphorus)
-}
-
 type Move =
   | grow(Partner, Cell)
   | reach(Partner, Plot)
@@ -313,7 +312,7 @@ test "whatever the fungi do, no phosphorus is lost and each ledger balances" (
   moves: List<Move>,
 ) {
   var world = World.new(seed)
-  total = world.phosphorus()
+  total = total_phosphorus(world)
   for move in moves {
     match move {
       :grow(who, cell) => world.grow(who, cell) catch _ {}
@@ -327,7 +326,7 @@ test "whatever the fungi do, no phosphorus is lost and each ledger balances" (
       :wait(weeks) => world.pass_weeks(min(weeks % 30, calendar.total_weeks - world.week))
     }
 
-    expect world.phosphorus() == total
+    expect total_phosphorus(world) == total
     expect world.fungi.all(one => one.purse.sugar == fungus.starting_sugar + one.ledger.balance())
   }
 }

@@ -82,8 +82,8 @@ test "I haven't run out where a rival beat me" {
 test "I haven't run out at a seedling, though I did at the tree before it" {
   var game = Game.at_oaks()
   game.app.cursor = tree.root_sites(3)[0]
-  (hungry_weeks, bid) = each((0, "You 4/4 ran out"), (99, "You 4 sold 0"))
-  game.app.world.trees[3].hungry_weeks = hungry_weeks
+  (is_dying, bid) = each((false, "You 4/4 ran out"), (true, "You 4 sold 0"))
+  if is_dying { tree.kill_this_week(edit game.app.world.trees[3]) }
   game.app.world.soil.deposits = [0; grid.cell_count]
   expect game.type_keys("\r.").contains(bid)
 }
@@ -93,7 +93,7 @@ test "a seedling isn't shown to have bought what the tree before it did" {
   game.app.world.fungi[player].purse.phosphorus = 5
   _ = game.type_keys("\t\t\r")
   plot = game.app.world.root_owner(game.app.cursor) else panic("Tab goes to a root")
-  game.app.world.trees[plot].hungry_weeks = 99
+  tree.kill_this_week(edit game.app.world.trees[plot])
 
   screen = game.type_keys(".")
   expect screen.contains("has died in the shade") and screen.contains(" +9  Phosphorus")

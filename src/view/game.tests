@@ -112,7 +112,7 @@ pub fn Crowd.game(self) -> Game {
   world.week = @week
   for plot, edit one in world.trees {
     one.height = 1 + @heights[plot] % one.species.max_height
-    if @is_dying[plot] { one.hungry_weeks = 99 }
+    if @is_dying[plot] { tree.kill_this_week(edit one) }
   }
 
   for who, edit one in world.fungi {

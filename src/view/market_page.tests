@@ -248,7 +248,7 @@ test "a pledge lasts into winter, and ends when its tree dies" {
 
 test "a seedling isn't shown what was set aside for the old tree, or what that bought and paid" {
   var game = Game.at_market(28)
-  game.app.world.trees[3].hungry_weeks = 99
+  tree.kill_this_week(edit game.app.world.trees[3])
   screen = game.type_keys("7d.")
   expect screen.contains("Sugar 78 ") and listing(screen, 3).figures[4..] == [0, 0, 0, 0]
 }
