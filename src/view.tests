@@ -15,6 +15,42 @@ test "a first sale: go to a root, grow to it, set a price and pass a week" {
   expect game.type_keys("3.").contains("♥You 3 sold 2")
 }
 
+// The first of the two lines about what's under the cursor, at 80 by 24.
+fn line_under_picture(screen: Str) -> Text { screen.lines()[20].trim() }
+
+test "the README's first sale runs as shown" {
+  var game = Game.new(28)
+  expect game.type_keys("wa").contains("Grow for 9 ")
+  expect game.type_keys("\r").contains("Sugar 71 ")
+
+  screen = game.type_keys(".")
+  expect screen.contains("Sugar 80 +9 ") and screen.contains("♥You 4 sold 2")
+  expect line_under_picture(screen)
+    == "Oak 3, 8 m  100% light  sugar 30 +18  wants 4 a week, pays up to 8"
+  expect news_line(screen) == "Oak 3 now favors you: you win its ties, and its roots take more."
+}
+
+test "the cursor tells my heart from a stone, and nothing grows through that" {
+  var game = Game.new(28)
+  expect line_under_picture(game.type_keys("")) == "Your heart  37 phosphorus"
+
+  screen = game.type_keys("d\r")
+  expect line_under_picture(screen) == "Stone  0 phosphorus"
+  expect news_line(screen) == "Nothing grows through stone." and screen.contains("Sugar 80 ")
+}
+
+test "a sleeping tree shows what it will pay in spring" {
+  var game = Game.at_oaks()
+  expect line_under_picture(game.type_keys(".".repeat(24) + "f" + ".".repeat(12)))
+    == "Oak 4, 7 m  asleep until spring, when it pays up to 8"
+}
+
+test "= works as + does" {
+  var game = Game.at_oaks(), shifted = Game.at_oaks()
+  screen = game.type_keys("=")
+  expect screen.contains("You 5 sold 0") and screen == shifted.type_keys("+")
+}
+
 test "+ and - stop at the ends of the range, and 0 closes a root" {
   expect screen_after("\t\r+").contains("You 5 ")
   expect screen_after("\t\r9+").contains("You 9 ")
@@ -121,6 +157,22 @@ test "a finished wood can't be changed, and only then does n start another" {
   game.wait(40)
   expect game.app.world.fungi == before
   expect game.type_keys("n").contains("Spring 1, year 1") and game.app.seed == 2
+}
+
+test "after the end, m leaves the market page for the wood" {
+  var game = Game.at_oaks()
+  expect game.type_keys(".".repeat(276) + "lc").contains("Pledge")
+  expect news_line(game.type_keys("m")) == "The game is over." and game.app.page == :wood
+}
+
+test "after the end, m goes to a break from the market page, but does nothing in the wood" {
+  var game = Game.at_oaks()
+  _ = game.type_keys("axs")
+  _ = game.finish(0)
+  (wood, cursor) = (game.type_keys("l"), game.app.cursor)
+  expect game.type_keys("m") == wood and game.app.cursor == cursor
+  _ = game.type_keys("cm")
+  expect game.app.cursor != cursor and game.app.me().network.is_cut_off(game.app.cursor)
 }
 
 type Step = key(u8) | weeks(u8) | resize(columns: u8, rows: u8)

@@ -36,6 +36,13 @@ test "q asks in a window that's too small, and the question outlasts a change of
   expect game.session.has_quit()
 }
 
+test "the question stays up through a key with Ctrl" {
+  var game = Game.at_oaks()
+  expect game.type_keys("=.q\x01").contains("Leave this wood?") and not game.session.has_quit()
+  _ = game.type_keys("y")
+  expect game.session.has_quit()
+}
+
 test "y is needed even where the question can't be shown" {
   var game = Game.new(3)
   _ = game.type_keys(".")

@@ -64,6 +64,17 @@ test "a dead tree runs up no more costs, and the living share the rest" {
   expect words_of_line(later, "Out:") == "Out: 216 on threads and upkeep, 0 on mushrooms. 80 left"
 }
 
+test "once my only customer has died, new threads count in Out but on no tree's line" {
+  var game = Game.new(0)
+  at_death = game.type_keys("wa\r" + ".".repeat(41) + "l")
+  expect words_of_line(at_death, "Hazel 3") == "Hazel 3 † 39 156 -9 0 0 +147 ████████████"
+  expect words_of_line(at_death, "Out:") == "Out: 9 on threads and upkeep, 0 on mushrooms. 268 left"
+
+  later = game.type_keys("lsss\rl")
+  expect words_of_line(later, "Hazel 3") == words_of_line(at_death, "Hazel 3")
+  expect words_of_line(later, "Out:") == "Out: 27 on threads and upkeep, 0 on mushrooms. 250 left"
+}
+
 // Opens the ledger, scrolls through it and leaves it. Returns the name and the figures on each line
 // that's marked as dead.
 fn Game.dead_lines(edit self) -> List<(Text, List<Int>)> {

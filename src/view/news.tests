@@ -21,6 +21,23 @@ test "a key that can't work says why" {
   expect screen_after("d".repeat(50) + "s".repeat(50) + "\r").contains("and you have 80")
 }
 
+test "f says so if there's no thread to fruit from, and takes no sugar" {
+  var game = Game.at_oaks()
+  expect game.type_keys(".".repeat(24)).contains("Sugar 166 ")
+
+  screen = game.type_keys("f")
+  expect news_line(screen)
+    == "Each mushroom needs a joined thread of its own in the top row of soil."
+  expect screen.contains("Sugar 166 ")
+}
+
+test "winning a tree's favor is news, and so is losing it" {
+  var won = Game.at_oaks(), lost = Game.at_roots(3)
+  expect news_line(won.type_keys("."))
+    == "Oak 3 now favors you: you win its ties, and its roots take more."
+  expect news_line(lost.type_keys(".".repeat(28))) == "Oak 3 no longer favors you."
+}
+
 test "a death is told while a thread is cut off" {
   var game = Game.new(11)
   screen = game.type_keys(".".repeat(42) + "ss\rwx.")
@@ -65,6 +82,12 @@ test "a bite at a root is told while a thread is cut off" {
   line = news_line(game.type_keys(".....dd\rax."))
   expect line.contains("A vole bit your thread at a root of Oak 3.")
   expect line.contains("1 thread cut off: m, Enter mends.")
+}
+
+test "a bite at a root is told, though another vole has just cut that root off" {
+  var game = Game.at_roots(3533)
+  expect news_line(game.type_keys("d".repeat(9) + "\r" + ".".repeat(14)))
+    == "9 threads cut off: m, Enter mends. A vole bit your thread at a root of Birch 5."
 }
 
 test "a bite at a root is lesser news for its other two weeks" {
