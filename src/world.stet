@@ -8,6 +8,7 @@ import ./grid { Cell }
 import ./ledger { Ledger }
 import ./market { Price, Purse, Sale, paid_to, sold_by }
 import ./network { Network }
+import ./news { Event, News }
 import ./pledge { Due, Pledge }
 import ./soil { Soil }
 import ./tree {
@@ -30,24 +31,6 @@ const vole_chance = 0.09
 
 // How far back the wood remembers the player's sales.
 pub const recent_weeks = 12
-
-// Something that the player should hear about. Trees are given by name.
-pub type Event =
-  | won_favor(Text)
-  | lost_favor(Text)
-  | starving(Text)
-  | starved(Text)
-  | blown_down(Text)
-  | died_back
-  | bitten
-  | bitten_at_root(Text)  // where the thread was joined
-
-pub data News { week: Size, event: Event }
-
-// News of the week that has just ended is 0 weeks old.
-pub fn News.age(self, week: Size) -> Int { week - 1 - @week }
-
-pub fn News.is_death(self) -> Bool { @event is :starved(_) | :blown_down(_) }
 
 pub data World {
   rng: Rng,

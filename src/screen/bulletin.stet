@@ -1,5 +1,5 @@
 // Fits several pieces of bad news on one line. Its text is all ASCII, so a byte is a column.
-import /src/world { News }
+import /src/news { News }
 
 // From the plainest to the shortest. In 80 columns, `terse` leaves room for one of the dead beside
 // two warnings, and `cramped` beside all three.

@@ -4,9 +4,10 @@ import /src/app { App }
 import /src/calendar
 import /src/exchange
 import /src/fungus { max_phosphorus }
+import /src/news { Event, News }
 import /src/soil { Plan }
 import /src/tree { Tree, partners }
-import /src/world { Event, News, names, player }
+import /src/world { names, player }
 import ./bulletin
 import ./palette { Rgb, bad, faint, good, plain }
 

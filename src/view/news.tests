@@ -1,6 +1,7 @@
 // The line of news, and its hints. What it says of `u` is in take_back.tests.
 import /src/calendar
 import /src/grid
+import /src/news { Event, News }
 import /src/tree { Tree }
 import /src/vole { Vole }
 import /src/world { player }
@@ -64,7 +65,7 @@ test "a death stays up for three weeks, whatever lesser news follows it" {
   var game = Game.new(133)
   _ = game.type_keys(".".repeat(189))
   for _ in 0..2 {
-    game.app.world.news.push(world.News { week: game.app.world.week, event: :bitten })
+    game.app.world.news.push(News { week: game.app.world.week, event: :bitten })
     expect game.type_keys(".").contains("Hazel 1, Birch 5, Birch 7")
   }
 
@@ -179,23 +180,18 @@ fn Trouble.game(self) -> Game {
   edit wood = game.app.world
   wood.week = 30
   for (name, death) in @dead() {
-    event: world.Event = if death.cause == :gale { :blown_down(name) } else { :starved(name) }
-    wood.news.push(world.News { week: 29 - death.weeks_old, event })
+    event: Event = if death.cause == :gale { :blown_down(name) } else { :starved(name) }
+    wood.news.push(News { week: 29 - death.weeks_old, event })
   }
 
-  if @is_unpaid { wood.news.push(world.News { week: 29, event: :died_back }) }
+  if @is_unpaid { wood.news.push(News { week: 29, event: :died_back }) }
   for plot in @bitten_plots {
-    wood.news.push(world.News { week: 29, event: :bitten_at_root(living_name(plot)) })
+    wood.news.push(News { week: 29, event: :bitten_at_root(living_name(plot)) })
   }
 
-  lesser: List<world.Event> = [
-    :won_favor("Oak 99"),
-    :lost_favor("Oak 99"),
-    :starving("Oak 99"),
-    :bitten,
-  ]
+  lesser: List<Event> = [:won_favor("Oak 99"), :lost_favor("Oak 99"), :starving("Oak 99"), :bitten]
   for choice in @lesser {
-    wood.news.push(world.News { week: 29 - choice / 4 % 4, event: lesser[choice % 4] })
+    wood.news.push(News { week: 29 - choice / 4 % 4, event: lesser[choice % 4] })
   }
 
   wood.news.sort_by(news => news.week)
