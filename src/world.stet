@@ -1,5 +1,7 @@
 // The whole wood, and what happens in it each week. It uses no ports, so a seed and the same moves
 // always give the same game.
+part world/moves, world/aging, world/voles
+
 import random { Rng }
 import ./calendar { Season }
 import ./exchange { Fungi }
@@ -22,12 +24,6 @@ pub const names: [Str; partner_count] = ["You", "Agaric", "Amethyst"]
 
 const hearts = [grid.at(17, 4), grid.at(6, 4), grid.at(28, 4)]
 const first_species: [Species; plot_count] = [:birch, :birch, :hazel, :pine, :pine, :oak, :oak]
-
-// The chance in each winter week that a gale fells a full-grown tree, for each meter of its height.
-const gale_chance = 0.002
-
-// The chance that a vole arrives, in each week outside winter.
-const vole_chance = 0.09
 
 // How far back the wood remembers the player's sales.
 pub const recent_weeks = 12
@@ -125,43 +121,6 @@ pub fn World.paid_recently(self, tree: Tree) -> Int {
   }))
 }
 
-// Whether nothing has changed but one fungus. So its move can't touch a tree, the soil or a rival.
-pub spec fn is_own_move(world: World, before: World, who: Partner) -> Bool {
-  identical(world, World { ..before, fungi: world.fungi }) and every other: Partner {
-    other == who or identical(world.fungi[other], before.fungi[other])
-  }
-}
-
-// Joins a cell to a fungus's heart by the cheapest threads.
-pub fn World.grow(edit self, who: Partner, target: Cell) {
-  claim is_conserved(self, old self)
-  claim is_own_move(self, old self, who)
-
-  plan = @soil.survey(@fungi[who].network).plan(target) else fail Refusal.stone
-  @fungi[who].grow(plan, @trees.first_where(tree => tree.roots().has(target)))
-}
-
-pub fn World.ask(edit self, who: Partner, root: Cell, price: Price?) {
-  claim is_conserved(self, old self)
-  claim is_own_move(self, old self, who)
-
-  @fungi[who].asks[root] = price
-}
-
-pub fn World.fruit(edit self, who: Partner, near: Cell) {
-  claim is_conserved(self, old self)
-  claim is_own_move(self, old self, who)
-
-  spec before = (old @fungi)[who]
-  claim succeeds
-    == ((old self).season() == :autumn
-      and not before.fruiting_sites().is_empty()
-      and before.purse.sugar >= 30 + 10 * before.mushrooms.size)
-  claim @fungi[who].score == before.score + if succeeds { 1 } else { 0 }
-
-  @fungi[who].fruit(@season(), near)
-}
-
 // The fungi that have raised the most mushrooms.
 pub fn World.leaders(self) -> List<Partner> {
   partners.filter(who => @fungi.all(other => other.score <= @fungi[who].score))
@@ -219,14 +178,6 @@ pub spec fn trees_have_paid(world: World, before: World) -> Bool {
   } else {
     true
   }
-}
-
-// Whether a plot's tree has kept its pledge, or else given way to a seedling that has none.
-spec fn pledge_has_lasted(world: World, before: World, plot: Plot) -> Bool {
-  world.trees.get(plot) is some(tree)
-    and before.trees.get(plot) is some(was)
-    and ((tree.number == was.number and world.pledges[plot] == before.pledges[plot])
-      or (tree.number > before.trees_planted and world.pledges[plot] == 0))
 }
 
 pub fn World.pass_week(edit self) {
@@ -479,113 +430,4 @@ fn World.record_shade(edit self, who: Partner) {
       unshaded - tree.sugar_made(tree.light(@trees, season), season)
     })
   }
-}
-
-// Whether a tree has kept its sugar, or else given way to a seedling that has none.
-spec fn has_aged(tree: Tree, before: Tree, trees_planted: Int) -> Bool {
-  (tree.number == before.number and tree.purse.sugar == before.purse.sugar)
-    or (tree.number > trees_planted and tree.purse.sugar == 0)
-}
-
-fn World.age_trees(edit self) {
-  claim is_conserved(self, old self)
-  claim if fills_plots(old @trees) {
-    fills_plots(@trees)
-      and every plot, tree in old @trees { has_aged(@trees[plot], tree, old @trees_planted) }
-  }
-
-  claim if fills_plots(old @trees) {
-    every plot: Plot { pledge_has_lasted(self, old self, plot) }
-  }
-
-  for plot in 0..plot_count { @age(plot) }
-}
-
-// Falling leaves and dead wood take a tree's phosphorus back to the soil.
-fn World.age(edit self, plot: Plot) {
-  claim is_conserved(self, old self)
-  claim @trees.size == (old @trees).size and @trees_planted >= old @trees_planted
-  claim if fills_plots(old @trees) { fills_plots(@trees) }
-  claim has_aged(@trees[plot], (old @trees)[plot], old @trees_planted)
-  claim pledge_has_lasted(self, old self, plot)
-  claim every other: Plot { other == plot or @pledges[other] == (old @pledges)[other] }
-  claim every other in 0..@trees.size { other == plot or @trees[other] == (old @trees)[other] }
-
-  season = @season()
-  edit tree = @trees[plot]
-  if season == :autumn {
-    shed = tree.purse.phosphorus / 20
-    tree.purse.phosphorus -= shed
-    @soil.scatter(tree.trunk(), shed)
-  }
-
-  is_starved = tree.hungry_weeks >= weeks_to_starve
-  is_felled = season == :winter
-    and tree.height == tree.species.max_height
-    and @rng.chance(gale_chance * F64(tree.height))
-  if not (is_starved or is_felled) { return }
-
-  name = tree.name()
-  @soil.scatter(tree.trunk(), tree.purse.phosphorus)
-  @plant(plot)
-  @report(if is_starved { :starved(name) } else { :blown_down(name) })
-}
-
-// The seedling is of a species that can live in the light there. Hazel needs the least.
-fn World.plant(edit self, plot: Plot) {
-  @trees_planted += 1
-  @trees[plot] = Tree { number: @trees_planted, species: :hazel, plot }
-  (@pledges[plot], @set_aside[plot]) = (0, 0)
-  @missed[plot].clear()
-  light = @trees[plot].light(@trees, :summer)
-  suited = Species.all.filter(species => species.least_light <= light)
-  if @rng.choice(suited) is some(species) { @trees[plot].species = species }
-}
-
-fn World.close_accounts(edit self) {
-  claim is_conserved(self, old self)
-  claim every who: Partner { @fungi[who].purse == (old @fungi)[who].purse }
-
-  for who in 0..partner_count { @fungi[who].ledger.close_dead(@trees) }
-}
-
-// A vole doesn't bite in the week that it arrives, so there's always some warning.
-fn World.move_voles(edit self) {
-  claim is_conserved(self, old self)
-  claim every who: Partner { @fungi[who].purse == (old @fungi)[who].purse }
-
-  @voles.retain(vole => not vole.has_left())
-  unbitten = copy @fungi[player].network
-  for i in 0..@voles.size {
-    @voles[i].tunnel(edit @rng, @soil)
-    if @bite(@voles[i].cell, unbitten) { @voles[i].bites_left -= 1 }
-  }
-
-  if @season() != :winter and @rng.chance(vole_chance) { @voles.push(Vole.new(edit @rng)) }
-}
-
-// Severs every fungus's thread in a cell, and returns whether there were any. The news goes by
-// the player's threads before this week's bites, so that one bite can't hide what another took.
-fn World.bite(edit self, cell: Cell, unbitten: Network) -> Bool {
-  claim is_conserved(self, old self)
-  claim every who: Partner { @fungi[who].purse == (old @fungi)[who].purse }
-
-  // A vole spares nobody's thread but a heart.
-  claim every who: Partner {
-    @fungi[who].network.has(cell) == (cell == @fungi[who].network.heart)
-  }
-
-  var has_bitten = false
-  for who in 0..partner_count {
-    if not @fungi[who].network.sever(cell) { continue }
-    has_bitten = true
-    if who != player { continue }
-    if unbitten.is_joined(cell) and @root_owner(cell) is some(plot) {
-      @report(:bitten_at_root(@trees[plot].name()))
-    } else {
-      @report(:bitten)
-    }
-  }
-
-  has_bitten
 }
