@@ -1,6 +1,6 @@
 // The whole wood, and what happens in it each week. It uses no ports, so a seed and the same moves
 // always give the same game.
-part world/moves, world/aging, world/voles
+part world/moves, world/markets, world/aging, world/voles
 
 import random { Rng }
 import ./calendar { Season }
@@ -126,36 +126,10 @@ pub fn World.leaders(self) -> List<Partner> {
   partners.filter(who => @fungi.all(other => other.score <= @fungi[who].score))
 }
 
-// Whether each sale was at a root that's joined to its seller's heart, for the price asked there.
-spec fn are_genuine(sales: [Sale], fungi: Fungi) -> Bool {
-  every sale in sales {
-    sale.seller < partner_count
-      and fungi[sale.seller].network.is_joined(sale.root)
-      and fungi[sale.seller].asks[sale.root] == sale.price
-  }
-}
-
 // Whether every fungus has the same threads and prices as before.
 spec fn stand_still(fungi: Fungi, before: Fungi) -> Bool {
   every who: Partner {
     fungi[who].network == before[who].network and fungi[who].asks == before[who].asks
-  }
-}
-
-// The sugar that was paid at the roots of one plot.
-spec fn paid_at(sales: [Sale], plot: Plot) -> Int {
-  sales.sum(sale => if root_sites(plot).has(sale.root) { sale.price } else { 0 })
-}
-
-// What's sold at one plot's roots counts for that plot, and for no other.
-proof fn paid_at_one_plot(sales: [Sale], plot: Plot, other: Plot) {
-  require every sale in sales { root_sites(plot).has(sale.root) }
-  claim paid_at(sales, other) == if other == plot { sales.sum(sale => sale.price) } else { 0 }
-
-  if sales.last() is some(sale) {
-    // A sale can't count twice, since its root belongs to only one plot.
-    if root_sites(other).has(sale.root) { tree.plots_share_no_root(plot, other, sale.root) }
-    paid_at_one_plot(sales[..sales.size - 1], plot, other)
   }
 }
 
@@ -246,156 +220,6 @@ fn World.bask(edit self) {
     @trees[plot].bask(light[plot], season)
     if was_fed and @trees[plot].hungry_weeks > 0 { @report(:starving(@trees[plot].name())) }
   }
-}
-
-// What each tree is due from the player's store.
-fn World.dues(self) -> [Due?; plot_count] {
-  claim every plot: Plot {
-    result[plot] == pledge.due(@pledges[plot], @trees[plot], @season(), player, @fungi[player])
-  }
-
-  var dues: [Due?; plot_count] = [none; plot_count]
-  for plot in 0..plot_count {
-    dues[plot] = pledge.due(@pledges[plot], @trees[plot], @season(), player, @fungi[player])
-  }
-
-  dues
-}
-
-// A plot's place in this week's order of buying, from 0.
-spec fn turn_of(plot: Int, week: Int) -> Int { (plot - week).floor_mod(plot_count) }
-
-// The units that are set aside for the trees that buy after this turn.
-spec fn kept_after(set_aside: [Size; plot_count], week: Int, turn: Int) -> Int {
-  range_list(0, plot_count)
-    .sum(plot => if turn_of(plot, week) > turn { set_aside[plot] } else { 0 })
-}
-
-// Which tree buys first rotates too. A tree's units are kept only until its own turn, so what it
-// doesn't buy is free for the trees after it.
-fn World.hold_markets(edit self) {
-  claim is_conserved(self, old self)
-  claim stand_still(@fungi, old @fungi) and are_genuine(@sales, old @fungi)
-  claim every who: Partner {
-    @fungi[who].purse.sugar == (old @fungi)[who].purse.sugar + paid_to(@sales, who)
-  }
-
-  claim if fills_plots(old @trees) {
-    fills_plots(@trees) and every plot, tree in old @trees {
-      @trees[plot].number == tree.number
-        and @trees[plot].purse.sugar == tree.purse.sugar - paid_at(@sales, plot)
-    }
-  }
-
-  // Units are set aside by the pledges, before any tree buys.
-  spec store = (old @fungi)[player].purse.phosphorus
-  claim @set_aside == pledge.share(store, (old self).dues()) and @set_aside.sum() <= store
-
-  @sales.clear()
-  @set_aside = pledge.share(@fungi[player].purse.phosphorus, @dues())
-  var waiting = copy @set_aside
-  for turn in 0..plot_count {
-    invariant every other: Plot {
-      waiting[other] == if turn_of(other, @week) >= turn { @set_aside[other] } else { 0 }
-    }
-
-    invariant waiting.sum() <= @fungi[player].purse.phosphorus
-
-    plot = (@week + turn) % plot_count
-    waiting[plot] = 0
-    @hold_market(plot, waiting.sum())
-  }
-}
-
-// Whether `ledger` is `before` with a fungus's sales in one tree's account, and nothing in
-// another's.
-spec fn has_recorded(ledger: Ledger, before: Ledger, buyer: Tree, who: Int, sales: [Sale]) -> Bool {
-  ledger.net() == before.net() + paid_to(sales, who) and every number: Size {
-    (units, sugar) = if number == buyer.number {
-      (sold_by(sales, who), paid_to(sales, who))
-    } else {
-      (0, 0)
-    }
-
-    ledger.units_to(number) == before.units_to(number) + units
-      and ledger.earned_from(number) == before.earned_from(number) + sugar
-  }
-}
-
-// `kept` is the units of the player's store that are set aside for trees that have yet to buy.
-fn World.hold_market(edit self, plot: Plot, kept: Size) {
-  // **No tree buys a unit that's set aside for another.** The earlier trees have left this one its
-  // units, and it leaves the later ones theirs.
-  proved require kept == kept_after(@set_aside, @week, turn_of(plot, @week))
-  proved require @set_aside[plot] + kept <= @fungi[player].purse.phosphorus
-  claim @fungi[player].purse.phosphorus >= kept
-
-  spec buyer = old @trees[plot]
-  spec made = exchange.sales_to(buyer, (old self).season(), old @fungi, [kept, 0, 0])
-  claim @sales == old @sales + made
-  claim is_conserved(self, old self)
-  claim stand_still(@fungi, old @fungi) and are_genuine(made, old @fungi)
-  claim @trees[plot].number == buyer.number and @trees[plot].plot == buyer.plot
-  claim every other: Plot {
-    paid_at(made, other) == if other == buyer.plot { made.sum(sale => sale.price) } else { 0 }
-  } by {
-    paid_at_one_plot(made, buyer.plot, other)
-  }
-
-  // **Fair trade.** The purses change by these sales, and by nothing else.
-  claim @trees[plot].purse.sugar == buyer.purse.sugar - made.sum(sale => sale.price)
-  claim @trees[plot].purse.phosphorus == buyer.purse.phosphorus + made.size
-  claim every who: Partner {
-    @fungi[who].purse.sugar == (old @fungi)[who].purse.sugar + paid_to(made, who)
-      and @fungi[who].purse.phosphorus == (old @fungi)[who].purse.phosphorus - sold_by(made, who)
-  }
-
-  claim @trees.size == (old @trees).size
-  claim every other in 0..@trees.size { other == plot or @trees[other] == (old @trees)[other] }
-
-  // Each sale goes in its seller's account with this very tree.
-  claim every who: Partner {
-    has_recorded(@fungi[who].ledger, (old @fungi)[who].ledger, buyer, who, made)
-  }
-
-  // Favor follows these sales, and stands still while the tree sleeps.
-  claim every who: Partner {
-    @trees[plot].favor[who]
-      == if @season() == :winter and buyer.species != :pine {
-        buyer.favor[who]
-      } else {
-        next_favor(buyer.favor[who], made, who)
-      }
-  }
-
-  season = @season()
-  edit tree = @trees[plot]
-  was_favored = tree.favorite() == player
-  @missed[plot] =
-    partners.filter(who => exchange.misses_sale(tree, season, @fungi, [kept, 0, 0], who))
-  sales = exchange.trade(edit tree, season, edit @fungi, [kept, 0, 0])
-  for n, sale in sales {
-    invariant every who: Partner {
-      has_recorded(@fungi[who].ledger, (old @fungi)[who].ledger, buyer, who, sales[..n])
-    }
-
-    @fungi[sale.seller].ledger.record_sale(tree, sale.price)
-  }
-
-  tree.grow(sales.size)
-
-  // A tree that's asleep forgets nothing.
-  if tree.is_in_leaf(season) { tree.remember(sales) }
-  @sales.append(sales)
-
-  if (tree.favorite() == player) != was_favored {
-    @report(if was_favored { :lost_favor(tree.name()) } else { :won_favor(tree.name()) })
-  }
-}
-
-fn World.remember_sales(edit self) {
-  @recent_sales.push(@sales.filter(sale => sale.seller == player))
-  if @recent_sales.size > recent_weeks { @recent_sales.remove_range(0, 1) }
 }
 
 fn World.tend_fungi(edit self) {
