@@ -33,7 +33,7 @@ pub fn play_week(edit world: World) {
   spec before = (old world).fungi[player]
   claim world.fungi[player].asks == before.asks
   claim world.fungi[player].purse.sugar
-    == max(before.purse.sugar + paid_to(world.sales, player) + 1 - before.upkeep(), 0)
+    == max(before.purse.sugar + paid_to(world.last_week.sales, player) + 1 - before.upkeep(), 0)
 
   play(edit world, 1, undercutter)
   play(edit world, 2, haggler)
@@ -60,7 +60,7 @@ fn bid(world: World, who: Partner, temper: Temper, tree: Tree, root: Cell) -> Pr
   me = world.fungi[who]
   limit = tree.species.limit
   asked = me.price_at(root) else return limit - 1
-  sold = world.sales_between(who, tree).count(sale => sale.root == root)
+  sold = world.last_week.sales_between(who, tree).count(sale => sale.root == root)
   is_short = me.purse.phosphorus < low_stock
   is_contested =
     exchange.offers_to(tree, world.fungi).any(offer => offer.seller != who and offer.price <= asked)

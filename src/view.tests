@@ -1,5 +1,6 @@
 // The wood's keys, the clock, the help, the end of the game and the window's size. Each other topic
 // has a file in src/view/.
+import ./last_week { Miss }
 import ./rival
 import ./tree { Tree }
 import ./view/game { Crowd, Game, Window, news_line, screen_after, words_of_line }
@@ -221,7 +222,8 @@ test "the smallest window shows all that a wider one does" (crowd: Crowd, choice
   edit busiest = game.app.world.trees.max_by(one => one.species.max_height) else panic("no trees")
   busiest.height = busiest.species.max_height
   game.app.cursor = busiest.roots()[0]
-  game.app.world.missed[busiest.plot] = tree.partners
+  game.app.world.last_week.missed =
+    tree.partners.map(seller => Miss { buyer: busiest.number, seller })
   _ = game.type_keys("x")
   expect game.lines_in(80) == game.lines_in(119)
 

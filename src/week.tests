@@ -149,7 +149,7 @@ fn check_week(edit world: World) {
   }
 
   var tags = tag_units(plain, season)
-  for plot in 0..7 { plain.set_aside[plot] = tags.count(tag => tag == plot) }
+  set_aside = List.filled_by(7, plot => tags.count(tag => tag == plot))
   for turn in week..week + 7 {
     tags.retain(tag => tag != turn % 7)
     deals += trade(edit plain, turn % 7, season, tags.size, edit misses)
@@ -157,7 +157,7 @@ fn check_week(edit world: World) {
 
   debtors = pay_upkeep(edit plain)
 
-  expect world.sales.map(sale => Deal {
+  expect world.last_week.sales.map(sale => Deal {
     buyer: sale.buyer,
     seller: sale.seller,
     root: sale.root,
@@ -165,7 +165,7 @@ fn check_week(edit world: World) {
   }) == deals
 
   check_books(world, plain)
-  check_trees(world, plain)
+  check_trees(world, plain, set_aside)
   for who in partners {
     check_threads(world, before, who, debtors.has(who))
     check_shares(world, before, who)
@@ -241,7 +241,8 @@ fn check_shares(world: World, before: World, who: Partner) {
   }
 }
 
-fn check_trees(world: World, plain: World) {
+// `set_aside` has the units that were tagged for each plot.
+fn check_trees(world: World, plain: World, set_aside: [Int]) {
   season = plain.season()
   var fallen = 0
   for plot, expected in plain.trees {
@@ -255,14 +256,14 @@ fn check_trees(world: World, plain: World) {
         == (expected.species, expected.height, expected.growth)
       expect tree.hungry_weeks < 30
       expect world.pledges[plot] == plain.pledges[plot]
-      expect world.set_aside[plot] == plain.set_aside[plot]
+      expect world.last_week.set_aside_for(tree) == set_aside[plot]
     } else {
       fallen += expected.purse.phosphorus
       may_blow_down = season == :winter and expected.height == expected.species.max_height
       expect expected.hungry_weeks == 29 or may_blow_down
       expect tree == Tree { number: tree.number, species: tree.species, plot }
       expect tree.number > plain.trees_planted
-      expect world.pledges[plot] == 0 and world.set_aside[plot] == 0
+      expect world.pledges[plot] == 0 and world.last_week.set_aside_for(tree) == 0
     }
   }
 
@@ -314,9 +315,8 @@ test "so does each week of a game in which the player's pledges keep changing" {
     rival.play(edit world, 2, rival.haggler)
     world.pledges[rng.below(7)] = rng.below(10)
     check_week(edit world)
-    if world.set_aside.count(units => units > 0) > 1 and world.fungi[player].purse.phosphorus == 0 {
-      contested_weeks += 1
-    }
+    served = world.trees.count(tree => world.last_week.set_aside_for(tree) > 0)
+    if served > 1 and world.fungi[player].purse.phosphorus == 0 { contested_weeks += 1 }
   }
 
   // Pledged trees have often had to share a store that ran out.
@@ -376,10 +376,11 @@ test "so does a crowded wood with pledges, and the trees before a pledged one le
     check_week(edit world)
 
     var store: Int = before.fungi[player].purse.phosphorus
-    expect world.set_aside.sum() <= store
+    expect world.last_week.set_aside.sum(allotment => allotment.units) <= store
     for turn in before.week..before.week + 7 {
-      expect store >= world.set_aside[turn % 7]
-      store -= world.sales_between(player, before.trees[turn % 7]).size
+      buyer = before.trees[turn % 7]
+      expect store >= world.last_week.set_aside_for(buyer)
+      store -= world.last_week.sales_between(player, buyer).size
     }
   }
 }

@@ -7,6 +7,7 @@ import ./calendar { Season }
 import ./exchange { Fungi }
 import ./fungus { Fungus, Refusal }
 import ./grid { Cell }
+import ./last_week { Allotment, LastWeek, Miss }
 import ./ledger { Ledger }
 import ./market { Price, Purse, Sale, paid_to, sold_by }
 import ./network { Network }
@@ -39,13 +40,7 @@ pub data World {
   voles: List<Vole> = [],
   news: List<News> = [],
   recent_sales: List<List<Sale>> = [],  // the player's, a week at a time, the latest last
-  // What happened in the week that has just ended.
-  sales: List<Sale> = [],
-  set_aside: [Size; plot_count] = [0; plot_count],
-  // The fungi that had nothing to offer each tree, and lost a sale by it.
-  missed: [List<Partner>; plot_count] = [[]; plot_count],
-  mined: [List<Cell>; partner_count] = [[], [], []],
-  sugar_gained: Int = 0,  // by the player
+  last_week: LastWeek = LastWeek {},
 }
 
 pub spec fn all_phosphorus(world: World) -> Int {
@@ -101,15 +96,10 @@ pub fn World.root_owner(self, cell: Cell) -> Plot? {
   try @trees.find_where(tree => tree.roots().has(cell))
 }
 
-// What a fungus sold to this tree in the week that has just ended.
-pub fn World.sales_between(self, seller: Partner, tree: Tree) -> List<Sale> {
-  @sales.filter(sale => sale.seller == seller and sale.buyer == tree.number)
-}
-
 // Whether a fungus's store is empty, and that's why it sold this tree nothing in the week that has
 // just ended.
 pub fn World.has_run_out(self, seller: Partner, tree: Tree) -> Bool {
-  @missed[tree.plot].has(seller) and @fungi[seller].purse.phosphorus == 0
+  @last_week.has_missed(seller, tree) and @fungi[seller].purse.phosphorus == 0
 }
 
 // The sugar that this tree has paid the player in recent weeks.
@@ -145,7 +135,8 @@ pub spec fn trees_have_paid(world: World, before: World) -> Bool {
   if fills_plots(before.trees) {
     fills_plots(world.trees) and every plot, tree in before.trees {
       now = world.trees[plot]
-      left = savings(tree, tree.light(before.trees, season), season) - paid_at(world.sales, plot)
+      left = savings(tree, tree.light(before.trees, season), season)
+        - paid_at(world.last_week.sales, plot)
       (now.number == tree.number and now.purse.sugar == left)
         or (now.number > before.trees_planted and now.purse.sugar == 0)
     }
@@ -159,17 +150,20 @@ pub fn World.pass_week(edit self) {
   claim is_conserved(self, old self)
 
   // **Nothing crosses a severed thread.**
-  claim are_genuine(@sales, old @fungi)
+  claim are_genuine(@last_week.sales, old @fungi)
 
   // **Fair trade.** A fungus gains what was paid to it and what it forages, less its upkeep.
   claim every who: Partner {
     @fungi[who].purse.sugar == max(
-      (old @fungi)[who].purse.sugar + paid_to(@sales, who) + 1 - (old @fungi)[who].upkeep(),
+      (old @fungi)[who].purse.sugar
+        + paid_to(@last_week.sales, who)
+        + 1
+        - (old @fungi)[who].upkeep(),
       0,
     )
   }
 
-  claim @sugar_gained == @fungi[player].purse.sugar - (old @fungi)[player].purse.sugar
+  claim @last_week.sugar_gained == @fungi[player].purse.sugar - (old @fungi)[player].purse.sugar
   claim trees_have_paid(self, old self)
   claim if fills_plots(old @trees) {
     every plot: Plot { pledge_has_lasted(self, old self, plot) }
@@ -178,6 +172,7 @@ pub fn World.pass_week(edit self) {
   claim every who: Partner { @fungi[who].asks == (old @fungi)[who].asks }
 
   sugar = @fungi[player].purse.sugar
+  @last_week = LastWeek {}
   @mine()
   @bask()
   @hold_markets()
@@ -186,7 +181,7 @@ pub fn World.pass_week(edit self) {
   @age_trees()
   @close_accounts()
   @move_voles()
-  @sugar_gained = @fungi[player].purse.sugar - sugar
+  @last_week.sugar_gained = @fungi[player].purse.sugar - sugar
   @week += 1
 }
 
@@ -200,7 +195,7 @@ fn World.mine(edit self) {
 
   for turn in 0..partner_count {
     who = (@week + turn) % partner_count
-    @mined[who] = @fungi[who].mine(edit @soil)
+    @last_week.mined[who] = @fungi[who].mine(edit @soil)
   }
 }
 

@@ -168,10 +168,10 @@ test "a bite stops the trade beyond it, until it's mended" {
   expect world.bite(link, world.fungi[player].network) and world.has_reported(:bitten)
   expect world.fungi[player].network.cut_off_cells() == [root]
   world.pass_week()
-  expect world.sales.is_empty()
+  expect world.last_week.sales.is_empty()
   world.grow(player, root)
   world.pass_week()
-  expect world.sales.size == 2
+  expect world.last_week.sales.size == 2
 }
 
 test "a bite at a root names its tree if the thread was joined before that week's bites" {
@@ -263,7 +263,7 @@ test "trees take turns to buy first, so a short store doesn't go to the best pri
   for _ in 0..plot_count {
     world.fungi[player].purse.phosphorus = 1
     world.pass_week()
-    buyers += world.sales.map(sale => world.root_owner(sale.root))
+    buyers += world.last_week.sales.map(sale => world.root_owner(sale.root))
   }
 
   expect buyers == [0, 1, 2, 3, 4, 5, 6]
@@ -281,7 +281,7 @@ test "fungi that share a cell take turns to mine its last unit" {
     world.soil.deposits = [0; grid.cell_count]
     world.soil.deposits[shared] = 1
     world.pass_week()
-    miners += tree.partners.filter(who => world.mined[who] == [shared])
+    miners += tree.partners.filter(who => world.last_week.mined[who] == [shared])
   }
 
   expect miners == [0, 1, 2, 0, 1, 2]

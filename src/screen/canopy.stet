@@ -202,7 +202,7 @@ fn draw_label(edit frame: Frame, picture: Picture, tree: Tree, world: World, cel
     frame.put(x, row, "♥", palette.ink(palette.fungi[who], backing))
   }
 
-  paid = world.sales_between(player, tree)
+  paid = world.last_week.sales_between(player, tree)
   if not paid.is_empty() {
     frame.put(
       x + 1,

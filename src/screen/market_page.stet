@@ -51,8 +51,8 @@ fn figures(world: World, tree: Tree, is_chosen: Bool) -> Run {
     demand.units,
     demand.limit,
     world.pledges[tree.plot],
-    world.set_aside[tree.plot],
-    world.sales_between(player, tree).size,
+    world.last_week.set_aside_for(tree),
+    world.last_week.sales_between(player, tree).size,
     world.paid_recently(tree),
   ]
   cells = ["{tree.height} m"] + amounts.map(amount => "{amount}")

@@ -21,7 +21,7 @@ pub fn run(text: Str, rgb: Rgb = plain, bold: Bool = false) -> Run {
 }
 
 pub fn header(app: App) -> List<Run> {
-  (week, me, gained) = (app.world.week, app.me(), app.world.sugar_gained)
+  (week, me, gained) = (app.world.week, app.me(), app.world.last_week.sugar_gained)
   date = "{app.world.season().title} {calendar.week_of_season(week)}, year {calendar.year(week)}/{calendar.years}"
   var runs: List<Run> = [
     run(
@@ -32,7 +32,7 @@ pub fn header(app: App) -> List<Run> {
     run("Sugar {me.purse.sugar}", palette.white, bold: true),
     run(" {signed(gained)}  ", if gained < 0 { bad } else { good }),
     run(
-      "Phosphorus {me.purse.phosphorus}/{max_phosphorus} +{app.world.mined[player].size} ",
+      "Phosphorus {me.purse.phosphorus}/{max_phosphorus} +{app.world.last_week.mined[player].size} ",
       palette.phosphorus,
     ),
   ]
@@ -95,7 +95,7 @@ fn bids_line(app: App, tree: Tree) -> List<Run> {
   for who in partners {
     prices = offers.filter(offer => offer.seller == who).map(offer => "{offer.price}")
     if prices.is_empty() { continue }
-    sold = app.world.sales_between(who, tree).size
+    sold = app.world.last_week.sales_between(who, tree).size
     heart = if tree.favorite() == who { "♥" } else { "" }
     outcome = if app.world.has_run_out(who, tree) { "ran out" } else { "sold {sold}" }
     runs.push(run("{heart}{names[who]} {prices.join("/")} {outcome}  ", palette.fungi[who]))

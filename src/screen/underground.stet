@@ -158,11 +158,11 @@ fn draw_threads(edit canvas: Canvas, network: Network, who: Partner) {
 fn draw_cargo(edit canvas: Canvas, world: World, tick: Size) {
   network = world.fungi[player].network
   beat = tick / 2
-  for mine in world.mined[player] {
+  for mine in world.last_week.mined[player] {
     draw_beads(edit canvas, network, mine, beat, palette.phosphorus)
   }
 
-  for sale in world.sales {
+  for sale in world.last_week.sales {
     if sale.seller != player { continue }
     draw_beads(edit canvas, network, sale.root, -beat, palette.phosphorus)
     draw_beads(edit canvas, network, sale.root, beat + 4, palette.white)

@@ -54,7 +54,7 @@ pub fn Game.wait(edit self, ticks: Int) {
 // The names of the sellers and their prices, for each unit that a tree bought last week.
 pub fn Game.bought(self, plot: tree.Plot) -> List<Text> {
   wood = @app.world
-  wood.sales
+  wood.last_week.sales
     .filter(sale => sale.buyer == wood.trees[plot].number)
     .map(sale => "{world.names[sale.seller]} {sale.price}")
 }

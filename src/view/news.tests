@@ -303,7 +303,7 @@ fn trees_bitten(before: world.World, now: world.World) -> List<Text> {
 fn check_weeks_news(line: Str, before: world.World, now: world.World) -> (Size, Bool) {
   me = before.fungi[player]
   dead = before.trees.filter(one => now.trees[one.plot].number != one.number)
-  income = now.sales.sum(sale => if sale.seller == player { sale.price } else { 0 })
+  income = now.last_week.sales.sum(sale => if sale.seller == player { sale.price } else { 0 })
   is_unpaid = me.purse.sugar + income + 1 < me.upkeep()
   cut_off = now.fungi[player].network.cut_off_cells().size
   check_bad_news(line, dead.map(one => one.name()), is_unpaid, cut_off)

@@ -66,8 +66,7 @@ fn World.age(edit self, plot: Plot) {
 fn World.plant(edit self, plot: Plot) {
   @trees_planted += 1
   @trees[plot] = Tree { number: @trees_planted, species: :hazel, plot }
-  (@pledges[plot], @set_aside[plot]) = (0, 0)
-  @missed[plot].clear()
+  @pledges[plot] = 0  // A pledge ends with the tree that it was made to.
   light = @trees[plot].light(@trees, :summer)
   suited = Species.all.filter(species => species.least_light <= light)
   if @rng.choice(suited) is some(species) { @trees[plot].species = species }

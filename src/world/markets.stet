@@ -45,37 +45,47 @@ fn World.dues(self) -> [Due?; plot_count] {
 spec fn turn_of(plot: Int, week: Int) -> Int { (plot - week).floor_mod(plot_count) }
 
 // The units that are set aside for the trees that buy after this turn.
-spec fn kept_after(set_aside: [Size; plot_count], week: Int, turn: Int) -> Int {
+spec fn kept_after(set_aside: [Allotment], week: Int, turn: Int) -> Int {
   range_list(0, plot_count)
-    .sum(plot => if turn_of(plot, week) > turn { set_aside[plot] } else { 0 })
+    .sum(plot => if turn_of(plot, week) > turn { set_aside[plot].units } else { 0 })
 }
 
 // Which tree buys first rotates too. A tree's units are kept only until its own turn, so what it
 // doesn't buy is free for the trees after it.
 fn World.hold_markets(edit self) {
+  proved require @last_week.sales.is_empty()
   claim is_conserved(self, old self)
-  claim stand_still(@fungi, old @fungi) and are_genuine(@sales, old @fungi)
+  claim stand_still(@fungi, old @fungi) and are_genuine(@last_week.sales, old @fungi)
   claim every who: Partner {
-    @fungi[who].purse.sugar == (old @fungi)[who].purse.sugar + paid_to(@sales, who)
+    @fungi[who].purse.sugar == (old @fungi)[who].purse.sugar + paid_to(@last_week.sales, who)
   }
 
   claim if fills_plots(old @trees) {
     fills_plots(@trees) and every plot, tree in old @trees {
       @trees[plot].number == tree.number
-        and @trees[plot].purse.sugar == tree.purse.sugar - paid_at(@sales, plot)
+        and @trees[plot].purse.sugar == tree.purse.sugar - paid_at(@last_week.sales, plot)
     }
   }
 
   // Units are set aside by the pledges, before any tree buys.
   spec store = (old @fungi)[player].purse.phosphorus
-  claim @set_aside == pledge.share(store, (old self).dues()) and @set_aside.sum() <= store
+  spec shares = pledge.share(store, (old self).dues())
+  claim shares.sum() <= store and @last_week.set_aside.size == plot_count
+  claim every plot: Plot {
+    @last_week.set_aside[plot]
+      == Allotment { buyer: (old @trees)[plot].number, units: shares[plot] }
+  }
 
-  @sales.clear()
-  @set_aside = pledge.share(@fungi[player].purse.phosphorus, @dues())
-  var waiting = copy @set_aside
+  var waiting = pledge.share(@fungi[player].purse.phosphorus, @dues())
+  @last_week.set_aside = List.filled_by(plot_count, plot => Allotment {
+    buyer: @trees[plot].number,
+    units: waiting[plot],
+  })
+
   for turn in 0..plot_count {
     invariant every other: Plot {
-      waiting[other] == if turn_of(other, @week) >= turn { @set_aside[other] } else { 0 }
+      waiting[other]
+        == if turn_of(other, @week) >= turn { @last_week.set_aside[other].units } else { 0 }
     }
 
     invariant waiting.sum() <= @fungi[player].purse.phosphorus
@@ -105,13 +115,14 @@ spec fn has_recorded(ledger: Ledger, before: Ledger, buyer: Tree, who: Int, sale
 fn World.hold_market(edit self, plot: Plot, kept: Size) {
   // **No tree buys a unit that's set aside for another.** The earlier trees have left this one its
   // units, and it leaves the later ones theirs.
-  proved require kept == kept_after(@set_aside, @week, turn_of(plot, @week))
-  proved require @set_aside[plot] + kept <= @fungi[player].purse.phosphorus
+  proved require @last_week.set_aside.size == plot_count
+  proved require kept == kept_after(@last_week.set_aside, @week, turn_of(plot, @week))
+  proved require @last_week.set_aside[plot].units + kept <= @fungi[player].purse.phosphorus
   claim @fungi[player].purse.phosphorus >= kept
 
   spec buyer = old @trees[plot]
   spec made = exchange.sales_to(buyer, (old self).season(), old @fungi, [kept, 0, 0])
-  claim @sales == old @sales + made
+  claim @last_week.sales == old @last_week.sales + made
   claim is_conserved(self, old self)
   claim stand_still(@fungi, old @fungi) and are_genuine(made, old @fungi)
   claim @trees[plot].number == buyer.number and @trees[plot].plot == buyer.plot
@@ -150,8 +161,12 @@ fn World.hold_market(edit self, plot: Plot, kept: Size) {
   season = @season()
   edit tree = @trees[plot]
   was_favored = tree.favorite() == player
-  @missed[plot] =
-    partners.filter(who => exchange.misses_sale(tree, season, @fungi, [kept, 0, 0], who))
+  for seller in partners {
+    if exchange.misses_sale(tree, season, @fungi, [kept, 0, 0], seller) {
+      @last_week.missed.push(Miss { buyer: tree.number, seller })
+    }
+  }
+
   sales = exchange.trade(edit tree, season, edit @fungi, [kept, 0, 0])
   for n, sale in sales {
     invariant every who: Partner {
@@ -165,7 +180,7 @@ fn World.hold_market(edit self, plot: Plot, kept: Size) {
 
   // A tree that's asleep forgets nothing.
   if tree.is_in_leaf(season) { tree.remember(sales) }
-  @sales.append(sales)
+  @last_week.sales.append(sales)
 
   if (tree.favorite() == player) != was_favored {
     @report(if was_favored { :lost_favor(tree.name()) } else { :won_favor(tree.name()) })
@@ -173,6 +188,6 @@ fn World.hold_market(edit self, plot: Plot, kept: Size) {
 }
 
 fn World.remember_sales(edit self) {
-  @recent_sales.push(@sales.filter(sale => sale.seller == player))
+  @recent_sales.push(@last_week.sales.filter(sale => sale.seller == player))
   if @recent_sales.size > recent_weeks { @recent_sales.remove_range(0, 1) }
 }
