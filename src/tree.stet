@@ -170,7 +170,7 @@ pub spec fn next_favor(favor: Int, sales: [Sale], partner: Int) -> Int {
   favor * 7 / 8 + 100 * sold_by(sales, partner) - 10 * paid_to(sales, partner)
 }
 
-pub fn Tree.remember(edit self, sales: [Sale]) {
+fn Tree.remember(edit self, sales: [Sale]) {
   claim every partner: Partner {
     @favor[partner] == next_favor((old @favor)[partner], sales, partner)
   }
@@ -195,7 +195,7 @@ pub proof fn an_idle_partner_fades(favor: Size, sales: [Sale], partner: Partner)
   claim next_favor(favor, sales, partner) < favor
 }
 
-pub fn Tree.grow(edit self, units: Size) {
+fn Tree.grow(edit self, units: Size) {
   claim self == Tree { ..old self, height: @height, growth: @growth }
 
   @growth += units
@@ -203,4 +203,10 @@ pub fn Tree.grow(edit self, units: Size) {
     @growth -= @species.units_per_meter
     if @height < @species.max_height { @height += 1 }
   }
+}
+
+// Grows on what it has bought this week, and remembers who sold it. Asleep, it forgets nothing.
+pub fn Tree.take_in(edit self, sales: [Sale], season: Season) {
+  @grow(sales.size)
+  if @is_in_leaf(season) { @remember(sales) }
 }

@@ -4,7 +4,7 @@ part world/moves, world/markets, world/aging, world/voles
 
 import random { Rng }
 import ./calendar { Season }
-import ./exchange { Fungi }
+import ./exchange { Fungi, Kept }
 import ./fungus { Fungus, Refusal }
 import ./grid { Cell }
 import ./last_week { Allotment, LastWeek, Miss }

@@ -121,7 +121,7 @@ fn World.hold_market(edit self, plot: Plot, kept: Size) {
   claim @fungi[player].purse.phosphorus >= kept
 
   spec buyer = old @trees[plot]
-  spec made = exchange.sales_to(buyer, (old self).season(), old @fungi, [kept, 0, 0])
+  spec made = exchange.sales_to(buyer, (old self).season(), old @fungi, kept_by_player(kept))
   claim @last_week.sales == old @last_week.sales + made
   claim is_conserved(self, old self)
   claim stand_still(@fungi, old @fungi) and are_genuine(made, old @fungi)
@@ -158,30 +158,53 @@ fn World.hold_market(edit self, plot: Plot, kept: Size) {
       }
   }
 
-  season = @season()
-  edit tree = @trees[plot]
-  was_favored = tree.favorite() == player
+  (season, withheld) = (@season(), kept_by_player(kept))
+  was_favored = @trees[plot].favorite() == player
+  @note_misses(plot, withheld)
+  sales = exchange.trade(edit @trees[plot], season, edit @fungi, withheld)
+  keep_accounts(edit @fungi, @trees[plot], sales)
+  @trees[plot].take_in(sales, season)
+  @last_week.sales.append(sales)
+  @report_favor(plot, was_favored)
+}
+
+// Rivals make no pledges, so they keep nothing back.
+fn kept_by_player(units: Size) -> Kept {
+  claim every who: Partner {
+    result[who] == if who == player { units } else { 0 }
+  }
+
+  var kept: Kept = [0; partner_count]
+  kept[player] = units
+  kept
+}
+
+// This comes before the tree buys, since it goes by the stores and the sugar at that moment.
+fn World.note_misses(edit self, plot: Plot, kept: Kept) {
+  tree = @trees[plot]
   for seller in partners {
-    if exchange.misses_sale(tree, season, @fungi, [kept, 0, 0], seller) {
+    if exchange.misses_sale(tree, @season(), @fungi, kept, seller) {
       @last_week.missed.push(Miss { buyer: tree.number, seller })
     }
   }
+}
 
-  sales = exchange.trade(edit tree, season, edit @fungi, [kept, 0, 0])
-  for n, sale in sales {
-    invariant every who: Partner {
-      has_recorded(@fungi[who].ledger, (old @fungi)[who].ledger, buyer, who, sales[..n])
-    }
-
-    @fungi[sale.seller].ledger.record_sale(tree, sale.price)
+fn keep_accounts(edit fungi: Fungi, buyer: Tree, sales: [Sale]) {
+  claim every who: Partner {
+    has_recorded(fungi[who].ledger, (old fungi)[who].ledger, buyer, who, sales)
   }
 
-  tree.grow(sales.size)
+  for n, sale in sales {
+    invariant every who: Partner {
+      has_recorded(fungi[who].ledger, (old fungi)[who].ledger, buyer, who, sales[..n])
+    }
 
-  // A tree that's asleep forgets nothing.
-  if tree.is_in_leaf(season) { tree.remember(sales) }
-  @last_week.sales.append(sales)
+    fungi[sale.seller].ledger.record_sale(buyer, sale.price)
+  }
+}
 
+fn World.report_favor(edit self, plot: Plot, was_favored: Bool) {
+  tree = @trees[plot]
   if (tree.favorite() == player) != was_favored {
     @report(if was_favored { :lost_favor(tree.name()) } else { :won_favor(tree.name()) })
   }
