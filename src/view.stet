@@ -8,7 +8,8 @@ import ./screen/canopy
 import ./screen/market_page
 import ./screen/pages
 import ./screen/palette
-import ./screen/status { run }
+import ./screen/runs { run }
+import ./screen/status
 import ./screen/underground { Scale }
 
 const min_columns = 80

@@ -4,7 +4,7 @@ import /src/grid { Cell }
 import /src/tree { Partner, Plot, Tree, partners }
 import /src/world { World, names, player, recent_weeks }
 import ./palette { faint, plain, white }
-import ./status { run }
+import ./runs { run }
 
 // Each column's heading takes two lines.
 const headings: List<(Text, Text)> = [

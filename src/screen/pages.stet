@@ -6,7 +6,7 @@ import /src/ledger { Line }
 import /src/tree { partners }
 import /src/world { World, names, player }
 import ./palette { bad, faint, good }
-import ./status { run, signed }
+import ./runs { run, signed }
 
 // The partnerships that the ledger shows at once.
 pub const ledger_rows = 12

@@ -9,16 +9,13 @@ import /src/soil { Plan }
 import /src/tree { Tree, partners }
 import /src/world { names, player }
 import ./bulletin
-import ./palette { Rgb, bad, faint, good, plain }
+import ./palette { bad, faint, good, plain }
+import ./runs { run, signed }
 
 // How many weeks a piece of news stays up.
 const news_weeks = 3
 
 pub const leaving_question = "Leave this wood? The game isn't saved."
-
-pub fn run(text: Str, rgb: Rgb = plain, bold: Bool = false) -> Run {
-  Run { text, style: palette.ink(rgb, bold: bold) }
-}
 
 pub fn header(app: App) -> List<Run> {
   (week, me, gained) = (app.world.week, app.me(), app.world.last_week.sugar_gained)
@@ -41,10 +38,6 @@ pub fn header(app: App) -> List<Run> {
   }
 
   runs
-}
-
-pub fn signed(number: Int) -> Text {
-  if number >= 0 { "+{number}" } else { "{number}" }
 }
 
 // Two lines about what's under the cursor.
