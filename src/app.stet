@@ -1,7 +1,7 @@
 // The state of the interface, and what the player can do. It knows nothing of keys or the screen.
 import ./fungus { Fungus, Refusal }
 import ./grid { Cell }
-import ./history { History, Move, TakenBack }
+import ./history { History, Move, Obstacle, TakenBack }
 import ./market { Price }
 import ./pledge { Pledge }
 import ./rival
@@ -20,7 +20,12 @@ pub table Pace | title: Str | ticks_per_week: Size {
 pub type Page = wood | market | ledger | help
 
 // Why a key did nothing, or what it took back.
-pub type Reply = complaint(Text) | took_back(Text)
+pub type Reply =
+  | refused(Refusal)
+  | not_at_root  // so there's no price to set
+  | no_break     // to go to
+  | cannot_take_back(Obstacle)
+  | took_back(TakenBack)
 
 pub data App {
   seed: u32,
@@ -113,67 +118,38 @@ pub fn App.visit_break(edit self) {
   nearest = @me().network
     .cut_off_cells()
     .min_by(cell => survey.cost(cell) else panic("no thread is in a stone"))
-  if nearest is some(cell) { @cursor = cell } else { @complain("Nothing is cut off.") }
+  if nearest is some(cell) { @cursor = cell } else { @reply = :no_break }
 }
 
 // The threads that would reach the cursor. It's none on a stone.
 pub fn App.plan(self) -> Plan? { @world.soil.survey(@me().network).plan(@cursor) }
 
 fn App.make(edit self, move: Move) {
-  @history.make(edit @world, move) catch refusal { @refuse(refusal) }
+  @history.make(edit @world, move) catch refusal { @reply = :refused(refusal) }
 }
 
 pub fn App.take_back(edit self) {
   claim identical(self, App { ..old self, world: @world, history: @history, reply: @reply })
 
   taken = @history.take_back(edit @world) catch obstacle {
-    return @complain(match obstacle {
-      :no_move => "There's nothing to take back this week."
-      :mushroom => "That move can't be taken back, since a mushroom needs its threads."
-    })
+    @reply = :cannot_take_back(obstacle)
+    return
   }
 
-  mushrooms = if taken.has_kept_mushrooms { " Mushrooms stay." } else { "" }
-  @reply = :took_back("Took back {@describe(taken)}.{mushrooms}")
-}
-
-fn App.describe(self, taken: TakenBack) -> Text {
-  match taken.move {
-    :grow(_) => "threads that cost {taken.refund}"
-    :cut(_) => "a cut"
-    :price_root(root, _) => {
-      plot = @world.root_owner(root) else panic("prices are set at roots, which last all week")
-      "a price at {@world.trees[plot].name()}"
-    }
-    :price_tree(plot, _) => "a price at {@world.trees[plot].name()}"
-    :pledge(plot, _) => "a change of pledge at {@world.trees[plot].name()}"
-  }
+  @reply = :took_back(taken)
 }
 
 pub fn App.grow(edit self) { @make(:grow(@cursor)) }
 
 pub fn App.fruit(edit self) {
-  @history.fruit(edit @world, @cursor) catch refusal { @refuse(refusal) }
-}
-
-fn App.complain(edit self, take reason: Text) { @reply = :complaint(reason) }
-
-fn App.refuse(edit self, refusal: Refusal) {
-  @complain(match refusal {
-    :stone => "Nothing grows through stone."
-    :already_joined => "You're here already. Move the cursor to where you want to grow."
-    :costs(sugar) => "That costs {sugar} sugar, and you have {@me().purse.sugar}."
-    :no_thread => "You have no thread to cut here."
-    :not_autumn => "Mushrooms only come up in autumn."
-    :no_surface => "Each mushroom needs a joined thread of its own in the top row of soil."
-  })
+  @history.fruit(edit @world, @cursor) catch refusal { @reply = :refused(refusal) }
 }
 
 pub fn App.cut(edit self) { @make(:cut(@cursor)) }
 
 pub fn App.ask(edit self, price: Price?) {
   if @world.root_owner(@cursor) is none {
-    @complain("Prices are set at roots. Tab goes to the next one.")
+    @reply = :not_at_root
   } else {
     @make(:price_root(@cursor, price))
   }

@@ -6,6 +6,7 @@ import ./grid
 import ./market { Price }
 import ./screen/canopy
 import ./screen/market_page
+import ./screen/news_line
 import ./screen/pages
 import ./screen/palette
 import ./screen/runs { run }
@@ -35,7 +36,7 @@ pub fn show(edit app: App) {
 
 fn small_window_message(app: App) -> Text {
   if app.is_leaving {
-    return "{status.leaving_question} Press y to quit, or n to keep it."
+    return "{news_line.leaving_question} Press y to quit, or n to keep it."
   }
 
   "The wood needs a window of {min_columns} by {min_rows}, and will wait. Press q to quit."
@@ -151,7 +152,7 @@ fn market_lines(app: App) -> List<List<Run>> {
   var lines: List<List<Run>> = [status.header(app), []]
   lines += market_page.lines(app.world, app.chosen)
   lines.grow_to(min_rows - 2, [])
-  lines + [[status.message(app, min_columns - 1)]]
+  lines + [[news_line.message(app, min_columns - 1)]]
 }
 
 // The picture grows with the window, in whole cells, and is centered in it.
@@ -178,7 +179,7 @@ fn draw_wood(edit frame: Frame, app: App) {
 
   [first, second] = status.inspection(app, plan)
   width = grid.columns * scale.width - 1
-  for i, line in [first, second, [status.message(app, width)], key_line(app, width)] {
+  for i, line in [first, second, [news_line.message(app, width)], key_line(app, width)] {
     frame.put_row(left + 1, top + 1 + sky_rows + soil_rows + i, line)
   }
 }

@@ -3,8 +3,8 @@ import random
 import extra/tui { Key }
 import /src/app { App, Page }
 import /src/grid
+import /src/screen/news_line as wording
 import /src/screen/palette
-import /src/screen/status
 import /src/tree
 import /src/view { press }
 import /src/world { player }
@@ -284,7 +284,7 @@ fn check_against_replay(seed: u32, key_count: Size) -> List<Outcome> {
       last_move = copy strokes.last_where(stroke => stroke.key != :char('f'))
       outcome = drop_last_move(start, edit strokes, before.me().score)
       expect is_same_wood(app.world, replayed(start, strokes))
-      said = status.message(app, 79)
+      said = wording.message(app, 79)
       is_refusal = said.style == palette.ink(palette.bad)
       expect is_refusal == (outcome is :needed | :nothing)
       if last_move is some(stroke) and not is_refusal {
@@ -301,7 +301,7 @@ fn check_against_replay(seed: u32, key_count: Size) -> List<Outcome> {
 
     expect app.me().score >= before.me().score
     if char != 'u' {
-      expect not status.message(app, 79).text.contains("Took back")
+      expect not wording.message(app, 79).text.contains("Took back")
     }
   }
 
