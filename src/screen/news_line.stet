@@ -5,7 +5,6 @@ import /src/fungus { Refusal, max_phosphorus }
 import /src/history { TakenBack }
 import /src/news { Event, News }
 import /src/world { World }
-import ./bulletin
 import ./palette { bad, faint, good }
 import ./runs { run }
 
@@ -35,7 +34,7 @@ pub fn message(app: App, width: Size) -> Run {
       "{cut_off.with_noun("thread is", "threads are")} cut off and withering. Press m, then Enter, to mend.",
       bad,
     )
-    else => run(bulletin.line(urgent, week, cut_off, width), bad)
+    else => run(bulletin(urgent, week, cut_off, width), bad)
   }
 }
 
@@ -101,6 +100,120 @@ fn describe(taken: TakenBack, world: World) -> Text {
     :price_tree(plot, _) => "a price at {world.trees[plot].name()}"
     :pledge(plot, _) => "a change of pledge at {world.trees[plot].name()}"
   }
+}
+
+// The phrases of a bulletin. They're all ASCII, so a byte is a column.
+data Wording {
+  unpaid: Str,
+  one_cut_off: Str,
+  many_cut_off: Str,
+  bite: Str,
+  before_bitten: Str?,  // leads to the bitten trees' names, or is none to leave them out
+  more_dead: Str,
+}
+
+const full = Wording {
+  unpaid: "Unpaid upkeep cost a thread.",
+  one_cut_off: "thread cut off: m, Enter mends.",
+  many_cut_off: "threads cut off: m, Enter mends.",
+  bite: "A vole bit your thread at a root",
+  before_bitten: "of",
+  more_dead: "more died.",
+}
+
+const brief = Wording {
+  unpaid: "Unpaid upkeep cost a thread.",
+  one_cut_off: "cut off: m, Enter mends.",
+  many_cut_off: "cut off: m, Enter mends.",
+  bite: "Root bitten",
+  before_bitten: "at",
+  more_dead: "dead",
+}
+
+// In 80 columns, this leaves room for one of the dead beside two warnings.
+const terse = Wording {
+  ..brief,
+  unpaid: "Unpaid upkeep: -1 thread.",
+  one_cut_off: "cut off: m, Enter.",
+  many_cut_off: "cut off: m, Enter.",
+  bite: "Root bit",
+}
+
+// And this, beside all three.
+const cramped = Wording {
+  ..terse,
+  unpaid: "Upkeep: -1 thread.",
+  one_cut_off: "cut: m, Enter.",
+  many_cut_off: "cut: m, Enter.",
+}
+
+fn Wording.without_bitten_names(self) -> Wording { Wording { ..self, before_bitten: none } }
+
+// The wordings to try, in order, for a line that names this many of the dead. `cramped` is hard to
+// read, so it's only worth using to name the first.
+fn wordings(named: Size) -> List<Wording> {
+  usual: List<Wording> = [
+    full,
+    brief,
+    terse,
+    brief.without_bitten_names(),
+    terse.without_bitten_names(),
+  ]
+  if named == 1 { usual + [cramped, cramped.without_bitten_names()] } else { usual }
+}
+
+// Fits several pieces of bad news on one line. It names as many of the dead as fit, the latest
+// first. Any that have just died and don't fit are counted. The trees with a bitten root are named
+// if there's still room.
+fn bulletin(urgent: [News], week: Size, cut_off: Size, width: Size) -> Text {
+  is_unpaid = urgent.any(news => news.event == :died_back)
+  var bitten = List<Text>()
+  for news in urgent {
+    if news.event is :bitten_at_root(name) { bitten.push_unique(name) }
+  }
+
+  deaths = urgent
+    .filter(news => news.is_death())
+    .sorted_by(news => (news.age(week), news.event is :starved(_)))
+  just_died = deaths.count(death => death.age(week) == 0)
+  for named in reverse 0..=deaths.size {
+    for wording in wordings(named) {
+      var sentences = wording.warnings(is_unpaid, cut_off, bitten) + obituaries(deaths[..named])
+      if named < just_died { sentences.push("+{just_died - named} {wording.more_dead}") }
+      text = sentences.join(" ")
+      if text.size <= width { return text }
+    }
+  }
+
+  panic("the warnings and a count of the dead fit the smallest window")
+}
+
+fn Wording.warnings(self, is_unpaid: Bool, cut_off: Size, bitten: [Text]) -> List<Text> {
+  var sentences = List<Text>()
+  if is_unpaid { sentences.push(@unpaid) }
+  if cut_off > 0 {
+    sentences.push(cut_off.with_noun(@one_cut_off, @many_cut_off))
+  }
+
+  if not bitten.is_empty() {
+    names = if @before_bitten is some(word) { " {word} {bitten.join(", ")}" } else { "" }
+    sentences.push("{@bite}{names}.")
+  }
+
+  sentences
+}
+
+fn obituaries(deaths: [News]) -> List<Text> {
+  var felled = List<Text>(), starved = List<Text>()
+  for death in deaths {
+    if death.event is :blown_down(name) { felled.push(name) }
+    if death.event is :starved(name) { starved.push(name) }
+  }
+
+  var sentences = List<Text>()
+  if not felled.is_empty() { sentences.push("Gale felled {felled.join(", ")}.") }
+  if not starved.is_empty() { sentences.push("Shade killed {starved.join(", ")}.") }
+  sentences
 }
 
 type Advice = find_customer | find_phosphorus | fruit | paused | winter | sold_out | set_price
