@@ -12,11 +12,13 @@ pub data Account {
   final_share: Int? = none,
 }
 
+pub fn Account.is_closed(self) -> Bool { @final_share is not none }
+
 // The units that count in sharing out overhead, which a closed account takes no more of.
 fn Account.open_units(self) -> Size {
   claim (result > 0) == (@final_share is none and @units > 0)
 
-  if @final_share is none { @units } else { 0 }
+  if @is_closed() { 0 } else { @units }
 }
 
 pub data Ledger {

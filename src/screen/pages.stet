@@ -26,9 +26,7 @@ pub fn ledger(world: World, first: Size) -> List<List<Run>> {
     [],
     [run("Tree".pad_end(11) + headings, faint)],
   ]
-  for line in lines[first..].first_items(ledger_rows) {
-    page.push(partnership(world, line, largest))
-  }
+  for line in lines[first..].first_items(ledger_rows) { page.push(partnership(line, largest)) }
 
   if lines.is_empty() { page.push([run("You have no partnerships yet.")]) }
   page.grow_to(4 + ledger_rows, [])
@@ -73,10 +71,9 @@ fn standings(world: World) -> List<Run> {
 
 fn figures(cells: [Text]) -> Text { cells.map(cell => cell.pad_start(9)).join("") }
 
-fn partnership(world: World, line: Line, largest: Int) -> List<Run> {
+fn partnership(line: Line, largest: Int) -> List<Run> {
   (account, profit) = (line.account, line.profit())
-  is_alive = world.trees.any(tree => tree.number == line.number)
-  name = if is_alive { account.name } else { "{account.name} †" }
+  name = if account.is_closed() { "{account.name} †" } else { account.name }
   amounts = [account.units, account.earned, -account.reaching, -line.overhead, account.shade]
   bar = if profit == 0 {
     ""

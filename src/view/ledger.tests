@@ -10,6 +10,7 @@ test "the ledger shows which partnerships paid" {
   edit me = game.app.world.fungi[player]
   me.ledger.overhead = 6
   me.ledger.account(Tree { number: 99, species: :oak, plot: 0 }).reaching = 10
+  me.ledger.close_dead(game.app.world.trees)
   edit account = me.ledger.account(Tree { number: 1, species: :pine, plot: 0 })
   (account.units, account.earned, account.reaching, account.shade) = (9, 40, 4, 7)
 
