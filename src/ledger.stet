@@ -66,50 +66,50 @@ pub fn Ledger.balance(self) -> Int {
   trade + @foraged - @overhead - @fruiting
 }
 
-// `overhead` is this partnership's share of the ledger's.
-pub data Line { number: Size, account: Account, overhead: Int }
+// The overhead that these accounts took as they closed.
+spec fn closed_shares(accounts: [Account]) -> Int {
+  accounts.sum(account => account.final_share else 0)
+}
 
-pub fn Line.profit(self) -> Int { @account.earned - @account.reaching - @overhead }
+// What the shares add up to. It's all of the overhead, unless no open account has units to share
+// by.
+spec fn Ledger.shared_overhead(self) -> Int {
+  accounts = @accounts.values()
+  if accounts.sum(account => account.open_units()) > 0 {
+    @overhead
+  } else {
+    closed_shares(accounts)
+  }
+}
 
-// Returns a line for each partnership, the most profitable first. The overhead that the dead didn't
-// take is shared among the living, by the units sold. Rounding the running total, and not each
-// share, keeps the sum exact.
-pub fn Ledger.lines(self) -> List<Line> {
-  claim result.size == @accounts.size
-  claim every line in result { @accounts.get(line.number) == line.account }
-  claim every line in result {
-    if line.account.final_share is some(share) { line.overhead == share }
+// Returns each account's share of the overhead, in the order of the accounts. What the closed ones
+// didn't take is shared among the open ones, by the units sold. Rounding the running total, and not
+// each share, keeps the sum exact.
+fn Ledger.shares(self) -> List<Int> {
+  claim result.size == @accounts.size and result.sum() == @shared_overhead()
+  claim every i, account in @accounts.values() {
+    if account.final_share is some(share) { result[i] == share }
   }
 
-  claim result.sum(line => line.overhead)
-    == if @accounts.values().sum(account => account.open_units()) > 0 {
-      @overhead
-    } else {
-      @accounts.values().sum(account => account.final_share else 0)
-    }
-
-  rest = @overhead - @accounts.values().sum(account => account.final_share else 0)
-  all_units = @accounts.values().sum(account => account.open_units())
-  var lines = List<Line>(), units = 0, shared = 0
-  for number, account in @accounts {
-    invariant lines.sum(line => line.overhead)
-      == shared + lines.sum(line => line.account.final_share else 0)
+  accounts = @accounts.values()
+  rest = @overhead - accounts.sum(account => account.final_share else 0)
+  all_units = accounts.sum(account => account.open_units())
+  var shares = List<Int>(), units = 0, shared = 0
+  for i, account in accounts {
+    invariant shares.sum() == shared + closed_shares(accounts[..i])
     invariant shared == if all_units == 0 { 0 } else { rest * units / all_units }
-    invariant units == @accounts.values()[..lines.size].sum(done => done.open_units())
-    invariant lines.sum(line => line.account.final_share else 0)
-      == @accounts.values()[..lines.size].sum(done => done.final_share else 0)
+    invariant units == accounts[..i].sum(done => done.open_units())
 
     units += account.open_units()
     due = if all_units == 0 { 0 } else { rest * units / all_units }
-    lines.push(Line { number, account, overhead: account.final_share else (due - shared) })
+    shares.push(account.final_share else (due - shared))
     shared = due
   }
 
   // Every account has been counted, so all of the rest has been shared if any could be.
   prove units == all_units
   prove shared == if all_units == 0 { 0 } else { rest }
-  prove lines.sum(line => line.account.final_share else 0) == @overhead - rest
-  lines.sorted_by(line => -line.profit())
+  shares
 }
 
 // Closes the account of each tree that isn't among the living. They all take their shares from one
@@ -124,16 +124,36 @@ pub fn Ledger.close_dead(edit self, living: [Tree]) {
     }
   }
 
-  for line in @lines() {
-    invariant @net() == (old self).net()
-    invariant every number: Size {
-      if (old @accounts).get(number) is some(was) {
-        @accounts.get(number) is some(now)
-          and now == Account { ..was, final_share: was.final_share else now.final_share }
-      }
-    }
-
-    if living.any(tree => tree.number == line.number) { continue }
-    @accounts[line.number] = Account { ..line.account, final_share: line.overhead }
+  shares = @shares()
+  for i, number in @accounts.keys() {
+    edit account = @accounts.get(number) else panic("it's one of the keys")
+    is_living = living.any(tree => tree.number == number)
+    if not (is_living or account.is_closed()) { account.final_share = shares[i] }
   }
+}
+
+// `overhead` is this partnership's share of the ledger's.
+pub data Line { number: Size, account: Account, overhead: Int }
+
+pub fn Line.profit(self) -> Int { @account.earned - @account.reaching - @overhead }
+
+// Returns a line for each partnership, the most profitable first.
+pub fn Ledger.lines(self) -> List<Line> {
+  claim result.size == @accounts.size
+  claim every line in result { @accounts.get(line.number) == line.account }
+  claim every line in result {
+    if line.account.final_share is some(share) { line.overhead == share }
+  }
+
+  claim result.sum(line => line.overhead) == @shared_overhead()
+
+  shares = @shares()
+  var lines = List<Line>()
+  for number, account in @accounts {
+    invariant lines.sum(line => line.overhead) == shares[..lines.size].sum()
+
+    lines.push(Line { number, account, overhead: shares[lines.size] })
+  }
+
+  lines.sorted_by(line => -line.profit())
 }

@@ -35,7 +35,7 @@ test "once anything is sold, the profits add up to the balance" (
   expect ledger.lines().sum(line => line.profit()) == ledger.balance()
 }
 
-fn Ledger.shares(self) -> List<(Size, Int)> {
+fn Ledger.shares_by_tree(self) -> List<(Size, Int)> {
   @lines().map(line => (line.number, line.overhead)).sorted()
 }
 
@@ -43,11 +43,11 @@ test "trees that die together take their shares from the same sharing" {
   var ledger = Ledger { overhead: 5 }
   for number in 1..=3 { ledger.record_sale(birch(number), 4) }
   ledger.close_dead([birch(1)])
-  expect ledger.shares() == [(1, 1), (2, 2), (3, 2)]
+  expect ledger.shares_by_tree() == [(1, 1), (2, 2), (3, 2)]
 
   ledger.overhead += 10
   ledger.close_dead([birch(1)])
-  expect ledger.shares() == [(1, 11), (2, 2), (3, 2)]
+  expect ledger.shares_by_tree() == [(1, 11), (2, 2), (3, 2)]
 }
 
 test "while no living tree has bought, new overhead is on no line, and then it goes to the first" {
@@ -56,8 +56,8 @@ test "while no living tree has bought, new overhead is on no line, and then it g
   ledger.account(birch(2)).reaching += 3
   ledger.close_dead([birch(2)])
   ledger.overhead += 5
-  expect ledger.shares() == [(1, 8), (2, 0)] and ledger.balance() == -12
+  expect ledger.shares_by_tree() == [(1, 8), (2, 0)] and ledger.balance() == -12
 
   ledger.record_sale(birch(2), 4)
-  expect ledger.shares() == [(1, 8), (2, 5)]
+  expect ledger.shares_by_tree() == [(1, 8), (2, 5)]
 }
