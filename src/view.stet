@@ -78,6 +78,8 @@ fn press_in_ledger(edit app: App, key: Key) {
   }
 }
 
+// These keys only look or leave, so they work after the game's end too. Here that includes `m`,
+// which is a way back to the wood.
 fn press_in_market(edit app: App, key: Key) {
   match key {
     :up | :char('w') => app.choose_tree(-1)
@@ -87,7 +89,12 @@ fn press_in_market(edit app: App, key: Key) {
       app.open(:wood)
       app.visit_break()
     }
-    _ if app.world.is_over() => {}
+    else => if not app.world.is_over() { play_in_market(edit app, key) }
+  }
+}
+
+fn play_in_market(edit app: App, key: Key) {
+  match key {
     :left | :char('a') => app.nudge_pledge(-1)
     :right | :char('d') => app.nudge_pledge(1)
     :char('u') => app.take_back()
@@ -97,7 +104,7 @@ fn press_in_market(edit app: App, key: Key) {
   }
 }
 
-// Once the game is over, the wood can be looked at but not changed.
+// These keys only look, so they work after the game's end too.
 fn press_in_wood(edit app: App, key: Key, mods: Mods) {
   match key {
     :left | :char('a') => app.move_cursor(-1, 0)
@@ -108,7 +115,13 @@ fn press_in_wood(edit app: App, key: Key, mods: Mods) {
     :char('c') => app.open_market()
     :char('l') => app.open(:ledger)
     :char('?') => app.open(:help)
-    _ if app.world.is_over() => {}
+    else => if not app.world.is_over() { play_in_wood(edit app, key) }
+  }
+}
+
+// Here `m` is only the first step of a mend, so it ends with the game.
+fn play_in_wood(edit app: App, key: Key) {
+  match key {
     :char('m') => app.visit_break()
     :enter => app.grow()
     :char('x') => app.cut()
