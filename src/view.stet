@@ -1,15 +1,15 @@
 // How the screen is laid out, and what each key does.
 import extra/term_ui as ui
 import extra/tui { Frame, Key, Mods, Run }
-import ./app { App, Page, tick_time }
+import ./app { App, tick_time }
 import ./grid
 import ./market { Price }
 import ./screen/canopy
+import ./screen/key_line
 import ./screen/market_page
 import ./screen/news_line
 import ./screen/pages
 import ./screen/palette
-import ./screen/runs { run }
 import ./screen/status
 import ./screen/underground { Scale }
 
@@ -157,7 +157,7 @@ fn draw(edit frame: Frame, app: App) {
 fn draw_page(edit frame: Frame, app: App, lines: [List<Run>]) {
   (left, top) = ((frame.columns - min_columns) / 2 + 1, (frame.rows - min_rows) / 2)
   for i, line in lines { frame.put_row(left, top + i, line) }
-  frame.put_row(left, top + min_rows - 1, key_line(app, min_columns - 1))
+  frame.put_row(left, top + min_rows - 1, key_line.fitted(app, min_columns - 1))
 }
 
 // The top line and the news are where the smallest wood has them.
@@ -192,38 +192,7 @@ fn draw_wood(edit frame: Frame, app: App) {
 
   [first, second] = status.inspection(app, plan)
   width = grid.columns * scale.width - 1
-  for i, line in [first, second, [news_line.message(app, width)], key_line(app, width)] {
+  for i, line in [first, second, [news_line.message(app, width)], key_line.fitted(app, width)] {
     frame.put_row(left + 1, top + 1 + sky_rows + soil_rows + i, line)
   }
-}
-
-table key_help(page: Page, is_over: Bool) -> Str {
-  :wood   | false => "Tab root, Enter grow, 1-9 price, f fruit, Space go, c market, l ledger, ? help"
-  :wood   | true  => "Tab root, c market, l ledger, n new wood, q quit"
-  :market | false => "↑↓ tree, ←→ pledge, 1-9 price, 0 close, . week, m break, c back, q quit"
-  :market | true  => "↑↓ tree, c see the wood, n new wood, q quit"
-  :ledger | false => "↑↓ scroll, l back, q quit"
-  :ledger | true  => "↑↓ scroll, l see the wood, n new wood, q quit"
-  :help   | _     => "Enter go to the wood, q quit"
-}
-
-// The entries are two spaces apart, or one if that's all there's room for in `width` columns.
-fn key_line(app: App, width: Size) -> List<Run> {
-  help = if app.is_leaving {
-    "y quit, n keep playing"
-  } else {
-    key_help(app.page, app.world.is_over())
-  }
-
-  entries = help.split(',').map(entry => key_entry(app, entry.trim()))
-  spacious = entries.join([run("  ")])
-  fits = spacious.sum(part => part.text.char_count()) <= width
-  if fits { spacious } else { entries.join([run(" ")]) }
-}
-
-fn key_entry(app: App, entry: Str) -> List<Run> {
-  (key, some(action)) = entry.cut(' ') else panic("each entry is a key and an action")
-  var runs: List<Run> = [run(key, bold: true), run(" {action}", palette.faint)]
-  if key == "f" and app.world.season() == :autumn { runs.push(status.mushroom_price(app)) }
-  runs
 }

@@ -97,10 +97,12 @@ fn growth(app: App, plan: Plan?) -> List<Run> {
   [price_tag(app, "{verb} for {route.cost}  ", route.cost)]
 }
 
-// This goes beside the key that raises a mushroom, where no news can cover it.
-pub fn mushroom_price(app: App) -> Run {
+// This goes beside the key that raises a mushroom, where no news can cover it. It's empty outside
+// autumn.
+pub fn mushroom_price(app: App) -> List<Run> {
+  if app.world.season() != :autumn { return [] }
   cost = app.me().mushroom_cost()
-  price_tag(app, " for {cost}", cost)
+  [price_tag(app, " for {cost}", cost)]
 }
 
 fn price_tag(app: App, text: Str, cost: Size) -> Run {
