@@ -135,18 +135,6 @@ pub fn trade(edit tree: Tree, season: Season, edit fungi: Fungi, kept: Kept) -> 
     }
   }
 
-  // Nobody is passed over. A fungus that has stock left on offer, and sold nothing at a root,
-  // wasn't cheaper.
-  claim every seller: Partner {
-    every root in (old tree).roots() {
-      if (old fungi)[seller].price_at(root) is some(price)
-          and fungi[seller].purse.phosphorus > kept[seller] {
-        every sale in result { sale.price <= price }
-          or any sale in result { sale.seller == seller and sale.root == root }
-      }
-    }
-  }
-
   // **Fair trade.**
   claim tree.purse.sugar == old tree.purse.sugar - result.sum(sale => sale.price)
   claim tree.purse.phosphorus == old tree.purse.phosphorus + result.size

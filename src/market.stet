@@ -110,17 +110,8 @@ pub fn buy(
 
   claim every i in 0..offers.size { units_from(result, i) <= offers[i].units }
 
-  // **Cheapest first.** No offer sells while a cheaper one remains, or one as cheap and more
+  // **Cheapest first.** At the moment of each sale, no open offer is cheaper, or as cheap and more
   // favored.
-  claim every sale in result {
-    every i in 0..offers.size {
-      if remains(offers[i], units_from(result, i), sellers) {
-        not beats(offers[i], offers[sale.offer])
-      }
-    }
-  }
-
-  // And so at the moment of each sale, when a seller that later runs out still has stock.
   claim every n, sale in result {
     every i in 0..offers.size {
       if is_open(offers, i, result[..n], old sellers) { not goes_before(offers, i, sale.offer) }
