@@ -24,7 +24,7 @@ test "a root that never bought anything shows as a loss" {
   expect ledger.lines().map(line => line.profit()) == [-20]
 }
 
-test "once anything is sold, the profits add up to the balance" (
+test "once anything is sold, and while no account is closed, the profits add up to the balance" (
   overhead: u16,
   first: Price,
   sales: List<(u8, Price)>,

@@ -255,7 +255,7 @@ test "threads that are cut off mine nothing, cost nothing and wither away as the
   expect stranded.all(cell => world.soil.deposits[cell] == soil.deposits[cell])
 }
 
-test "trees take turns to buy first, so a short store doesn't go to the best price" {
+test "trees take turns to buy first, so with no pledges a short store doesn't go to the best price" {
   var world = selling_to([]), buyers = List<Plot?>()
   world.fungi[player].network.add(grid.all)
   world.soil.deposits = [0; grid.cell_count]
