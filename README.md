@@ -84,9 +84,9 @@ far as the start of the week. It never takes back a mushroom, or a thread that a
   fungus's only by its sales, its foraging and its upkeep.
 - **A better bargain wins favor.** Of two partners that stood level, one that gave a tree as many
   units for less sugar comes out ahead. Old favor fades when a tree trades, but not while it sleeps.
-- **Pledges are kept.** The units that are set aside follow the rule in NOTES.md, and never come to
-  more than your store holds. No other tree can buy them before their own tree's turn, and nothing
-  else is held back. A pledge lasts until a seedling takes its tree's place.
+- **Pledges are kept.** Each tree is set aside the number of units that NOTES.md gives, and these never
+  come to more than your store holds. No other tree can buy them before their own tree's turn, and
+  nothing else is held back. A pledge lasts until a seedling takes its tree's place.
 - **Nothing crosses a severed thread.** A fungus mines, sells, fruits and pays upkeep only where an
   unbroken chain of threads leads to its heart. Only threads that are cut off wither, and a bite cuts
   every thread in its cell but a heart.
